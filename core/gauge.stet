@@ -1,0 +1,84 @@
+// Works out what passed the measuring head, from its thickness at each millimeter.
+import ./setup { Denomination, Setup, Thickness, length_tolerance, max_length, slip_tolerance }
+
+// A sheet may be a tenth thicker or thinner than the currency's paper. Five thin sheets are then as
+// thick as 4.5 usual ones, and no count above four can be told from its neighbors.
+const max_sheets = 4
+
+// What's known about one piece, which may be a note, several that overlap, or anything else.
+pub data Profile {
+  length: Size = 0,
+  thinnest: u16 = 0xffff,
+  thickest: u16 = 0,
+  // The sheets' lengths added together. It's none if some part wasn't a whole number of sheets.
+  paper: Size? = 0,
+}
+
+// Adds the next millimeter.
+pub fn Profile.add(edit self, reading: u16, sheet: Thickness) {
+  @length += 1
+  @thinnest = min(@thinnest, reading)
+  @thickest = max(@thickest, reading)
+  @paper = if @paper is some(paper) and sheets_in(reading, sheet) is some(sheets) {
+    paper + sheets
+  } else {
+    none
+  }
+}
+
+fn sheets_in(reading: Int, sheet: Thickness) -> Size? {
+  for sheets in 1..=max_sheets {
+    if 9 * sheets * sheet <= 10 * reading <= 11 * sheets * sheet { return sheets }
+  }
+
+  none
+}
+
+// Returns the denomination that has the piece's length, if it's one clean sheet from end to end.
+pub fn Profile.identify(self, setup: Setup) -> Denomination? {
+  claim if result is some(note) {
+    setup.denominations.has(note) and (note.length - @length).abs() <= 2
+  }
+
+  // Two notes together are never taken for one, even if both are thin.
+  claim if 10 * Int(@thickest) >= 18 * setup.thickness { result is none }
+
+  // A good note is never turned away.
+  claim if 9 * setup.thickness <= 10 * Int(@thinnest) <= 10 * Int(@thickest) <= 11 * setup.thickness
+      and setup.denominations.any(note => (note.length - @length).abs() <= 2) {
+    result is not none
+  }
+
+  if sheets_in(@thinnest, setup.thickness) != 1 { return none }
+  if sheets_in(@thickest, setup.thickness) != 1 { return none }
+  setup.denominations.first_where(note => (note.length - @length).abs() <= length_tolerance)
+}
+
+// Whether some part of the piece is as thick as two thin notes.
+pub fn Profile.is_layered(self, setup: Setup) -> Bool {
+  10 * Int(@thickest) >= 18 * setup.thickness
+}
+
+// Works out how many notes the piece took from the top of a stack, which is its last item. Returns
+// none if the piece doesn't agree with the stack, or could be explained in more than one way.
+pub fn Profile.count_taken(self, setup: Setup, stack: [Denomination]) -> Size? {
+  claim if result is some(count) { 1 <= count <= stack.size }
+
+  top = try stack.last()
+  if @identify(setup) is some(note) {
+    return if note == top { 1 } else { none }
+  }
+
+  // A note that's torn or dirty is still just one note.
+  error_per_note = length_tolerance + slip_tolerance
+  if not @is_layered(setup) and @length <= max_length + error_per_note { return 1 }
+
+  paper = try @paper
+  var expected = top.length
+  for count in 2..=min(max_sheets, stack.size) {
+    expected += stack[stack.size - count].length
+    if (paper - expected).abs() <= count * error_per_note { return count }
+  }
+
+  none
+}
