@@ -1,6 +1,6 @@
 // Chooses the notes for a payout. A store only gives up its top note, so a plan is a number of
 // notes to take from each. If every store holds one denomination, this is bounded coin change.
-import ./setup { Denomination, common_unit, max_bundle }
+import ../setup { Denomination, common_unit, max_bundle }
 
 pub type NoteLimit = Int where 0 <= it <= max_bundle
 

@@ -1,5 +1,5 @@
 // Works out what passed the measuring head, from its thickness at each millimeter.
-import ./setup { Denomination, Setup, Thickness, length_tolerance, max_length, slip_tolerance }
+import ../setup { Denomination, Setup, Thickness, length_tolerance, max_length, slip_tolerance }
 
 // A sheet may be a tenth thicker or thinner than the currency's paper. Five thin sheets are then as
 // thick as 4.5 usual ones, and no count above four can be told from its neighbors.

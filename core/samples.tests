@@ -1,5 +1,5 @@
 // An invented currency and a small machine, for the tests to share.
-import ./setup { Denomination, Setup, Store }
+import ../setup { Denomination, Setup, Store }
 
 pub const five = Denomination { value: 5, length: 120 }
 pub const ten = Denomination { value: 10, length: 128 }

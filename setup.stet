@@ -1,5 +1,8 @@
 // Describes a currency, and the machine that handles it.
-import ../machine { Holder, max_stores }
+
+pub module
+
+import ./machine { Holder, max_stores }
 
 // How far a good note's length may be from its denomination's, in millimeters.
 pub const length_tolerance = 2

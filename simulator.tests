@@ -1,0 +1,66 @@
+import ./core/samples { five, small_machine }
+
+// Returns a machine whose slot has two fives, behind a closed shutter.
+fn loaded() -> Simulator {
+  var machine = Simulator(small_machine(), 8)
+  machine.is_shutter_open = true
+  for _ in 0..2 { machine.insert(machine.print(five)) }
+  machine.is_shutter_open = false
+  machine
+}
+
+fn run_belt(steps: Int) -> Senses {
+  for _ in 0..steps { _ = Machine.step(:forward) }
+  Machine.sense()
+}
+
+test "a note passes the sensors and turns in at the open gate" {
+  var machine = loaded()
+  with Machine = edit machine {
+    Machine.set_gate(:drum, true)
+    Machine.pick(:slot)
+    expect run_belt(99).path == 0b01
+    expect run_belt(1) is Senses { path: 0b11, thickness: 100, .. }
+    expect run_belt(719).path == 1 << 7
+    senses = run_belt(1)
+    expect senses.path == 0 and senses.has_notes(:drum)
+  }
+
+  expect machine.notes_in(:drum).map(note => note.serial) == [2]
+}
+
+test "a double is twice as thick, and falls into the reject box if no gate is open" {
+  var machine = loaded()
+  machine.plan_mishaps([:extra(1, 10)])
+  with Machine = edit machine {
+    Machine.pick(:slot)
+    expect run_belt(105).thickness == 100
+    expect run_belt(10).thickness == 200
+    expect run_belt(1200).path == 0
+  }
+
+  expect machine.reject_box.size == 2
+}
+
+test "reversing frees a snag, but not a jam" {
+  mishap = each(Mishap.snag(50), :jam(50))
+  var machine = loaded()
+  machine.plan_mishaps([mishap])
+  with Machine = edit machine {
+    Machine.pick(:slot)
+    expect run_belt(500).path == 0b01
+    _ = Machine.step(:back)
+    expect run_belt(60).path == if mishap is :snag(_) { 0b11 } else { 0b01 }
+  }
+}
+
+test "a power cut can tear a write" {
+  var machine = loaded()
+  machine.cut_power_after(1)
+  with Memory = edit machine {
+    expect Memory.write(0, [1, 2, 3, 4]) fails Offline {}
+    expect Memory.read(0, 1) fails Offline {}
+  }
+
+  expect machine.memory[..5] == [1, 2, 252, 251, 255]
+}
