@@ -53,6 +53,39 @@ Offline is Shown {
   fn text(self) -> Text { "the machine isn't answering" }
 }
 
+// Something that stops the machine until an attendant has seen to it. A jam names the sensor that's
+// furthest along of those that are covered.
+pub type Fault =
+  | jammed(Int)
+  | gate_stuck(Holder)
+  | feeder_stuck(Holder)
+  | shutter_stuck
+  | box_full
+  | cover_opened
+
+Fault is Shown {
+  fn text(self) -> Text {
+    match self {
+      :jammed(sensor) => "a note is jammed at sensor {sensor}"
+      :gate_stuck(holder) => "the gate of {holder} is stuck"
+      :feeder_stuck(holder) => "{holder} won't feed"
+      :shutter_stuck => "the shutter is stuck"
+      :box_full => "the reject box is full"
+      :cover_opened => "the cover has been opened"
+    }
+  }
+}
+
+Holder is Shown {
+  fn text(self) -> Text {
+    match self {
+      :slot => "the slot"
+      :drum => "the drum"
+      :store(store) => "store {store}"
+    }
+  }
+}
+
 // Each operation returns once its motion has ended. Gates and the shutter stay where they are when
 // the power fails.
 pub port Machine {
@@ -61,7 +94,8 @@ pub port Machine {
   // Moves the belt by one millimeter, and then reads the sensors.
   step(direction: Direction) -> Senses fails Offline
 
-  // Pushes the holder's top note up to the entry sensor. It may bring none, or several.
+  // Pushes the holder's top note up to the entry sensor. It may bring none, or several, with gaps
+  // of at most 400 mm.
   pick(source: Holder) fails Offline
   set_gate(holder: Holder, is_open: Bool) fails Offline
   set_shutter(is_open: Bool) fails Offline

@@ -1,0 +1,191 @@
+// Runs the belt and the gates, and follows a piece by the sensors that it covers. A piece stops
+// short of the first gate to be measured, so the gates are set while nothing is near them.
+import ../machine {
+  Destination, Direction, Fault, Holder, Machine, Senses, first_gate_sensor, head_sensor, holders,
+  sensor_pitch,
+}
+import ../setup { Setup, slip_tolerance }
+import ./gauge { Profile }
+
+// An edge of a moving note reaches a sensor at least once in each pitch.
+const stall_steps = sensor_pitch * 3 / 2
+
+// This is over twice the longest path, so only a flickering sensor can keep a run going so long.
+const max_run_steps = 4000
+
+const back_off_steps = 20
+pub const attempts = 3
+
+const entry_bit: u32 = 1
+const head_bit: u32 = 1 << head_sensor
+const stop_bit: u32 = 1 << (first_gate_sensor - 1)
+
+// `unreadable` is something that's too long, has gaps in it, or slips each time that it's measured.
+pub type Reading = measured(Profile) | unreadable
+
+// What a delivery expects to see on the path.
+pub type Expected = one_piece | pieces | anything
+
+// Reads the sensors, and fails if someone may have had their hands in the machine.
+pub fn sense() -> Senses { untouched(Machine.sense()) }
+
+fn untouched(senses: Senses) -> Senses {
+  if senses.cover is not :closed { fail Fault.cover_opened }
+  senses
+}
+
+// One run of the belt in one direction.
+type Run { path: u32, steps: Int = 0, changed_at: Int = 0 }
+
+fn Run.start() -> Run { Run { path: sense().path } }
+
+fn Run.step(edit self, direction: Direction) -> Senses {
+  senses = untouched(Machine.step(direction))
+  @steps += 1
+  if senses.path != @path { @changed_at = @steps }
+  @path = senses.path
+  senses
+}
+
+fn Run.is_stalled(self) -> Bool {
+  @steps - @changed_at >= stall_steps or @steps >= max_run_steps
+}
+
+fn jam() -> Fault { :jammed(max(0, Int(sense().path.bit_width()) - 1)) }
+
+// Reversing a little often frees a note that has caught on something.
+fn back_off() {
+  var run = Run.start()
+  for _ in 0..back_off_steps { _ = run.step(:back) }
+}
+
+// Measures the piece that was picked, wherever it has got to, and stops it short of the gates.
+// Returns none if the pick brought nothing.
+pub fn measure(setup: Setup) -> Reading? {
+  var has_stalled = false
+  for _ in 0..attempts {
+    rewind()
+    match scan(setup) {
+      :nothing => return none
+      :done(reading) => return reading
+      :slipped => has_stalled = false
+      :stalled => {
+        has_stalled = true
+        back_off()
+      }
+    }
+  }
+
+  if has_stalled { fail jam() }
+  :unreadable
+}
+
+// Backs the piece up until none of it has reached the head.
+fn rewind() {
+  var run = Run.start()
+  while run.path >= head_bit {
+    if run.is_stalled() { fail jam() }
+    _ = run.step(:back)
+  }
+}
+
+type Scan = nothing | done(Reading) | slipped | stalled
+
+// One end of the piece: the sensor that it should come to next, and the step of its last one.
+type Edge { next: u32, passed_at: Int = 0 }
+
+// Returns how many steps early or late the edge was.
+fn Edge.pass(edit self, step: Int) -> Int {
+  @next <<= 1
+  (step - replace(edit @passed_at, step) - sensor_pitch).abs()
+}
+
+// A piece that slips under the head looks longer than it is, and could pass for another note. So
+// both of its ends are timed from sensor to sensor, which covers every step of the measurement.
+fn scan(setup: Setup) -> Scan {
+  var run = Run.start(), profile = Profile {}, slip = 0
+  var front = Edge { next: if run.path == 0 { entry_bit } else { head_bit } }
+  var back = Edge { next: entry_bit }
+  while not run.is_stalled() {
+    previous = run.path
+    senses = run.step(:forward)
+    if (senses.path & head_bit) != 0 { profile.add(senses.thickness, setup.thickness) }
+    if senses.path == previous { continue }
+
+    reached = senses.path & ~previous
+    if reached != 0 {
+      if reached != front.next or reached == stop_bit { return :done(:unreadable) }
+      error = front.pass(run.steps)
+      if reached > head_bit { slip += error }
+    }
+
+    left = previous & ~senses.path
+    if left != 0 {
+      if left != back.next { return :done(:unreadable) }
+      error = back.pass(run.steps)
+      if left == head_bit {
+        return if slip + error > slip_tolerance { :slipped } else { :done(:measured(profile)) }
+      }
+    }
+  }
+
+  if front.next == entry_bit { :nothing } else { :stalled }
+}
+
+// Sets the gates, and runs the belt until the path is clear. Returns false as soon as the sensors
+// show something other than what's expected, with the path as it is.
+pub fn deliver(setup: Setup, destination: Destination, expected: Expected) -> Bool {
+  set_gates(setup, destination)
+  exit_bit = u32(1) << match destination {
+    :holder(holder) => holder.gate_sensor()
+    :reject_box => first_gate_sensor + holders(setup.stores.size).size
+  }
+
+  for _ in 0..attempts {
+    var run = Run.start()
+    while not run.is_stalled() {
+      if not is_plausible(run.path, exit_bit, expected) { return false }
+      if run.path == 0 and expected is :one_piece { return true }
+      previous = run.path
+      _ = run.step(:forward)
+      if run.path == 0 and previous != exit_bit and expected is :one_piece { return false }
+    }
+
+    if run.path == 0 { return true }
+    back_off()
+  }
+
+  fail jam()
+}
+
+fn is_plausible(path: u32, exit_bit: u32, expected: Expected) -> Bool {
+  has_overshot = (path >> 1) >= exit_bit
+  has_gap = (path & ~(path >> 1)).count_ones() > 1
+  match expected {
+    :one_piece => not has_overshot and not has_gap
+    :pieces => not has_overshot
+    :anything => true
+  }
+}
+
+// The gates past the destination are closed too, so a note that overshoots ends in the reject box.
+fn set_gates(setup: Setup, destination: Destination) {
+  senses = sense()
+  for holder in holders(setup.stores.size) {
+    is_wanted = destination == :holder(holder)
+    if senses.is_gate_open(holder) != is_wanted { swing(holder, is_wanted) }
+  }
+}
+
+// This is the only function that moves a gate.
+pub fn swing(holder: Holder, is_open: Bool) {
+  claim before Machine.set_gate(moved, _) {
+    last Machine.sense returned senses and not senses.is_covered(moved.gate_sensor())
+  }
+
+  claim Machine.step never called and Machine.pick never called
+
+  if sense().is_covered(holder.gate_sensor()) { fail jam() }
+  Machine.set_gate(holder, is_open)
+  if sense().is_gate_open(holder) != is_open { fail Fault.gate_stuck(holder) }
+}
