@@ -1,0 +1,227 @@
+// The books: which notes are in each holder, what's on the path, and how far the job has got.
+import ../machine { Destination, Holder, Senses, holders, max_stores }
+import ../setup { Denomination }
+import ./job { Job }
+
+pub data Tally { notes: Size = 0, value: Size = 0 }
+
+// A holder's notes, with the top one last. A pile that isn't counted lists none, and stays that way
+// until its holder is seen to be empty.
+pub data Pile { notes: List<Denomination> = [], is_counted: Bool = true }
+
+// What a piece on the path is, as far as the books go. `doubtful` notes were counted but not
+// verified.
+pub type Cargo = verified(Denomination) | doubtful(Tally) | unknown
+
+// `is_halted` says that the belt stopped with the piece still on the path, and hasn't run since.
+pub data Transit { source: Holder, destination: Destination, cargo: Cargo, is_halted: Bool = false }
+
+// `flushing` is running out whatever is on the path, after the books have given up on it.
+pub type Movement = still | picking(Holder) | carrying(Transit) | flushing(Destination)
+
+// What the reject box holds. If that isn't exact, it holds at least this.
+pub data Rejects { tally: Tally = Tally {}, is_exact: Bool = true }
+
+// Sums of money since the machine was installed.
+pub data Totals {
+  // Every note that was verified on its way in, whether or not its deposit was confirmed.
+  accepted: Size = 0,
+  returned: Size = 0,
+  paid: Size = 0,
+  // What attendants have emptied from the reject box, and from stores that were counted.
+  collected: Size = 0,
+  // What the driver lost count of. Only an attendant's own count can say where it went.
+  uncertain: Size = 0,
+}
+
+pub type Ledger {
+  // There's one for each holder, at its `index`.
+  pub readonly piles: List<Pile>,
+  pub readonly movement: Movement = :still,
+  pub readonly rejects: Rejects = Rejects {},
+  pub readonly totals: Totals = Totals {},
+  pub readonly job: Job = Job {},
+} where 2 <= piles.size <= max_stores + 2
+
+pub fn Ledger.new(store_count: Size) -> Ledger {
+  Ledger { piles: List.filled(store_count + 2, Pile {}) }
+}
+
+pub fn Pile.value(self) -> Size { @notes.sum(note => note.value) }
+
+fn Cargo.tally(self) -> Tally {
+  match self {
+    :verified(note) => Tally { notes: 1, value: note.value }
+    :doubtful(tally) => tally
+    :unknown => Tally {}
+  }
+}
+
+pub fn Ledger.pile(self, holder: Holder) -> read Pile { @piles[holder.index()] }
+
+// Whether the holder's notes belong in the books.
+pub fn Ledger.is_booked(self, holder: Holder) -> Bool {
+  holder is not :slot or @job.phase.is_payout()
+}
+
+pub fn Ledger.begin_deposit(edit self) {
+  require @job.phase.is_idle()
+
+  @job = Job { number: @job.number + 1, phase: :accepting }
+}
+
+pub fn Ledger.begin_pick(edit self, source: Holder) {
+  require @movement is :still
+
+  @movement = :picking(source)
+}
+
+pub fn Ledger.abandon_pick(edit self) {
+  require @movement is :picking(_)
+
+  @movement = :still
+}
+
+// What the head made of a piece. A `doubtful` one is that many notes from the top of its pile.
+pub type Verdict = verified(Denomination) | doubtful(Size) | unknown
+
+// Takes the piece that was picked out of its source's pile, and sends it on.
+pub fn Ledger.depart(edit self, verdict: Verdict, destination: Destination) {
+  :picking(source) = @movement else panic("nothing was being picked")
+  cargo: Cargo = match verdict {
+    :verified(note) => {
+      if @is_booked(source) {
+        if @piles[source.index()].notes.pop() != note { panic("that wasn't the top note") }
+      } else {
+        @totals.accepted += note.value
+        @job.amount += note.value
+      }
+
+      :verified(note)
+    }
+    :doubtful(count) => {
+      edit notes = @piles[source.index()].notes
+      taken = notes.split_off(notes.size - count)
+      :doubtful(Tally { notes: count, value: taken.sum(note => note.value) })
+    }
+    :unknown => {
+      @lose_count(source)
+      :unknown
+    }
+  }
+
+  @movement = :carrying(Transit { source, destination, cargo })
+}
+
+// Records that the path is clear, and that what was on it has reached its destination.
+pub fn Ledger.arrive(edit self) {
+  match replace(edit @movement, :still) {
+    :carrying(transit) => @land(transit.cargo, transit.destination)
+    :flushing(destination) => {
+      @land(:unknown, destination)
+      @rejects.is_exact = false  // Some of it may have overshot.
+    }
+    :still | :picking(_) => panic("nothing was on its way")
+  }
+}
+
+fn Ledger.land(edit self, cargo: Cargo, destination: Destination) {
+  tally = cargo.tally()
+  :holder(holder) = destination else {
+    @rejects.tally.notes += tally.notes
+    @rejects.tally.value += tally.value
+    if cargo is :unknown { @rejects.is_exact = false }
+    return
+  }
+
+  if not @is_booked(holder) {
+    @totals.returned += tally.value
+    @job.settled += tally.value
+  } else if cargo is :verified(note) and @pile(holder).is_counted {
+    @piles[holder.index()].notes.push(note)
+  } else {
+    @write_off(tally.value)
+    @lose_count(holder)
+  }
+}
+
+// Gives up on knowing what's in the holder.
+fn Ledger.lose_count(edit self, holder: Holder) {
+  if not @is_booked(holder) { return }
+  @write_off(replace(edit @piles[holder.index()], Pile { is_counted: false }).value())
+}
+
+fn Ledger.write_off(edit self, value: Size) {
+  @totals.uncertain += value
+  if not @job.phase.is_idle() { @job.has_lost_track = true }
+}
+
+// Records that the sensors showed something on the path that the books can't explain.
+pub fn Ledger.lose_track(edit self) {
+  if @movement is :carrying(transit) { @lose_count(transit.source) }
+  @give_up_on_path()
+}
+
+// Records that someone had the cover open, and may have taken away what was on the path.
+pub fn Ledger.disturb(edit self, is_path_clear: Bool) {
+  match @movement {
+    :carrying(transit) if transit.is_halted and is_path_clear => {
+      @write_off(transit.cargo.tally().value)
+      @movement = :still
+    }
+    :still if is_path_clear => {}
+    else => @give_up_on_path()
+  }
+}
+
+fn Ledger.give_up_on_path(edit self) {
+  match replace(edit @movement, :flushing(:reject_box)) {
+    :still => @write_off(0)
+    :picking(source) => {
+      @write_off(0)
+      @lose_count(source)
+      @movement = :flushing(@unknown_destination())
+    }
+    // The gate may already have turned it, so it has to keep its destination.
+    :carrying(transit) => {
+      @write_off(transit.cargo.tally().value)
+      @movement = :flushing(transit.destination)
+    }
+    :flushing(destination) => @movement = :flushing(destination)
+  }
+}
+
+// Where a piece goes if it can't be used. Until a deposit is confirmed, it's the customer's.
+pub fn Ledger.unknown_destination(self) -> Destination {
+  if @job.phase is :accepting | :returning { :holder(:slot) } else { :reject_box }
+}
+
+pub fn Ledger.set_halted(edit self, is_halted: Bool) {
+  if edit @movement is :carrying(transit) { transit.is_halted = is_halted }
+}
+
+// Compares the books with the sensors that say which holders are empty. A store or the reject box
+// that's empty after an attendant's visit has been collected.
+pub fn Ledger.reconcile(edit self, senses: Senses, after_visit: Bool) {
+  require @movement is :still | :flushing(_)
+
+  for holder in holders(@piles.size - 2) {
+    if not @is_booked(holder) { continue }
+    if not senses.has_notes(holder) {
+      value = replace(edit @piles[holder.index()], Pile {}).value()
+      @remove(value, after_visit and holder is :store(_))
+    } else if @pile(holder).is_counted and @pile(holder).notes.is_empty() {
+      @lose_count(holder)
+    }
+  }
+
+  if senses.is_box_empty {
+    @remove(replace(edit @rejects, Rejects {}).tally.value, after_visit)
+  } else if @rejects.tally.notes == 0 {
+    @rejects.is_exact = false
+  }
+}
+
+fn Ledger.remove(edit self, value: Size, is_collected: Bool) {
+  if is_collected { @totals.collected += value } else if value > 0 { @write_off(value) }
+}

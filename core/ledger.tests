@@ -1,0 +1,82 @@
+import ./samples { five, ten }
+
+const first_store = Holder.store(0)
+
+// Returns books in which a ten lies on two fives in the first store.
+fn stocked() -> Ledger {
+  Ledger {
+    piles: [Pile {}, Pile {}, Pile { notes: [five, five, ten] }],
+    totals: Totals { accepted: 20 },
+  }
+}
+
+fn departed(verdict: Verdict, destination: Destination) -> Ledger {
+  var ledger = stocked()
+  ledger.begin_pick(first_store)
+  ledger.depart(verdict, destination)
+  ledger
+}
+
+fn senses_with(occupied: u32) -> Senses {
+  Senses {
+    path: 0,
+    thickness: 0,
+    open_gates: 0,
+    occupied,
+    is_box_empty: true,
+    is_box_full: false,
+    is_shutter_open: false,
+    cover: :closed,
+  }
+}
+
+test "a verified note from the customer joins the deposit" {
+  var ledger = stocked()
+  ledger.begin_deposit()
+  ledger.begin_pick(:slot)
+  ledger.depart(:verified(ten), :holder(:drum))
+  ledger.arrive()
+  expect ledger.pile(:drum).notes == [ten]
+  expect ledger.job.amount == 10 and ledger.totals.accepted == 30
+}
+
+test "a double moves both notes to the reject box's count" {
+  var ledger = departed(:doubtful(2), :reject_box)
+  ledger.arrive()
+  expect ledger.pile(first_store) == Pile { notes: [five] }
+  expect ledger.rejects == Rejects { tally: Tally { notes: 2, value: 15 } }
+}
+
+test "a piece that can't be counted leaves its source and the reject box in doubt" {
+  var ledger = departed(:unknown, :reject_box)
+  ledger.arrive()
+  expect ledger.pile(first_store) == Pile { is_counted: false }
+  expect not ledger.rejects.is_exact and ledger.totals.uncertain == 20
+}
+
+test "a note that's gone after a visit may have arrived, unless the belt had halted" {
+  is_halted = each(true, false)
+  var ledger = departed(:verified(ten), :holder(:drum))
+  ledger.set_halted(is_halted)
+  ledger.disturb(true)
+  if ledger.movement is :flushing(_) { ledger.arrive() }
+  expect ledger.pile(:drum) == Pile { is_counted: is_halted }
+  expect ledger.pile(first_store).notes == [five, five] and ledger.totals.uncertain == 10
+}
+
+test "an empty store has been collected only if an attendant has been" {
+  after_visit = each(true, false)
+  var ledger = stocked()
+  ledger.reconcile(senses_with(0), after_visit)
+  expect ledger.pile(first_store) == Pile {}
+  expect (ledger.totals.collected, ledger.totals.uncertain)
+    == if after_visit { (20, 0) } else { (0, 20) }
+}
+
+test "a holder that should be empty and isn't loses its count, until it is" {
+  var ledger = stocked()
+  ledger.reconcile(senses_with(0b110), false)
+  expect not ledger.pile(:drum).is_counted
+  ledger.reconcile(senses_with(0b100), false)
+  expect ledger == stocked()
+}
