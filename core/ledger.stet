@@ -70,6 +70,63 @@ pub fn Ledger.begin_deposit(edit self) {
   @job = Job { number: @job.number + 1, phase: :accepting }
 }
 
+// From here on the deposit is credited, whatever happens to its notes on the way to the stores.
+pub fn Ledger.confirm_deposit(edit self) {
+  require @job.phase is :accepting, @holds_exactly(:drum, @job.amount)
+
+  @job.phase = :storing
+  @job.settled = @job.amount
+}
+
+pub fn Ledger.cancel_deposit(edit self) {
+  require @job.phase is :accepting
+
+  @job.phase = :returning
+}
+
+pub fn Ledger.begin_payout(edit self, amount: Size) {
+  require @job.phase.is_idle()
+
+  @job = Job { number: @job.number + 1, phase: :gathering, amount }
+}
+
+// Moves on to presenting the payout if it's all in the slot, and says whether it did.
+pub fn Ledger.complete_payout(edit self) -> Bool {
+  require @job.phase is :gathering
+
+  if not @holds_exactly(:slot, @job.amount) { return false }
+  @job.phase = :presenting
+  true
+}
+
+pub fn Ledger.abandon_payout(edit self) {
+  require @job.phase is :gathering | :presenting
+
+  @job.phase = :withdrawing
+}
+
+// Ends a job whose last step is done: the shutter has opened, or the drum or the slot is empty.
+pub fn Ledger.end_job(edit self) {
+  require @movement is :still
+
+  match @job.phase {
+    :storing => @job.phase = :ended(:credited)
+    :returning => @job.phase = :ended(:returned)
+    :presenting => {
+      @job.phase = :ended(:paid)
+      @job.settled = replace(edit @piles[Holder.slot.index()], Pile {}).value()
+      @totals.paid += @job.settled
+    }
+    :withdrawing if @holds_exactly(:slot, 0) => @job.phase = :ended(:not_paid)
+    :withdrawing | :accepting | :gathering | :unused | :ended(_) => panic("the job can't end here")
+  }
+}
+
+// Whether the holder's verified notes make the amount, with no others in it or on their way.
+pub fn Ledger.holds_exactly(self, holder: Holder, amount: Int) -> Bool {
+  @movement is :still and @pile(holder).is_counted and @pile(holder).value() == amount
+}
+
 pub fn Ledger.begin_pick(edit self, source: Holder) {
   require @movement is :still
 

@@ -80,3 +80,19 @@ test "a holder that should be empty and isn't loses its count, until it is" {
   ledger.reconcile(senses_with(0b100), false)
   expect ledger == stocked()
 }
+
+test "a payout is complete only when its last verified note has arrived" {
+  var ledger = stocked()
+  ledger.begin_payout(15)
+  for note in [ten, five] {
+    ledger.begin_pick(first_store)
+    ledger.depart(:verified(note), :holder(:slot))
+    expect not ledger.complete_payout()
+    ledger.arrive()
+  }
+
+  expect ledger.complete_payout()
+  ledger.end_job()
+  expect ledger.job == Job { number: 1, phase: :ended(:paid), amount: 15, settled: 15 }
+  expect ledger.totals.paid == 15
+}

@@ -1,0 +1,96 @@
+// Decides what a measured piece is, and where it goes.
+import ../machine { Destination, Holder }
+import ../setup { Denomination, Setup }
+import ./gauge { Profile }
+import ./ledger { Ledger, Verdict }
+import ./transport { Reading }
+
+// Why a note was handed back.
+pub type Rejection = unrecognized | doubled | wont_feed | drum_full | stores_full
+
+pub data Route { verdict: Verdict, destination: Destination, rejection: Rejection? = none }
+
+pub fn route(setup: Setup, ledger: Ledger, source: Holder, reading: Reading) -> Route {
+  // Until a deposit is confirmed, no note goes anywhere but to the drum or back to the customer.
+  claim if ledger.job.phase is :accepting { result.destination is :holder(:drum | :slot) }
+  claim if ledger.job.phase is :returning { result.destination is :holder(:slot) }
+
+  // A note joins a payout only if the head and the books agree on what it is.
+  claim if ledger.job.phase.is_payout() and result.destination is :holder(:slot) {
+    result.verdict is :verified(note)
+      and reading is :measured(profile)
+      and profile.identify(setup) == note
+      and ledger.pile(source).notes.last() == note
+  }
+
+  unusable = ledger.unknown_destination()
+  :measured(profile) = reading
+    else return Route { verdict: :unknown, destination: unusable, rejection: :unrecognized }
+
+  if not ledger.is_booked(source) { return route_offered(setup, ledger, profile) }
+
+  verdict = judge(setup, profile, ledger.pile(source).notes)
+  :verified(note) = verdict else return Route { verdict, destination: unusable }
+  destination: Destination = match ledger.job.phase {
+    :accepting | :returning | :gathering => :holder(:slot)
+    :storing | :withdrawing | :presenting | :unused | :ended(_) => {
+      if home(setup, free_room(setup, ledger), note) is some(store) {
+        :holder(:store(store))
+      } else {
+        :reject_box
+      }
+    }
+  }
+
+  Route { verdict, destination }
+}
+
+fn judge(setup: Setup, profile: Profile, pile: [Denomination]) -> Verdict {
+  count = profile.count_taken(setup, pile) else return :unknown
+  if profile.identify(setup) is some(note) { :verified(note) } else { :doubtful(count) }
+}
+
+// Routes a piece that a customer has put in the slot.
+fn route_offered(setup: Setup, ledger: Ledger, profile: Profile) -> Route {
+  held = ledger.pile(:drum).notes
+  note = profile.identify(setup)
+    else return handed_back(if profile.is_layered(setup) { :doubled } else { :unrecognized })
+
+  if held.size >= setup.bundle { return handed_back(:drum_full) }
+  if not can_store(setup, ledger, held + [note]) { return handed_back(:stores_full) }
+  Route { verdict: :verified(note), destination: :holder(:drum) }
+}
+
+fn handed_back(rejection: Rejection) -> Route {
+  Route { verdict: :unknown, destination: :holder(:slot), rejection }
+}
+
+// Whether each note would find a store, as they come off the drum.
+fn can_store(setup: Setup, ledger: Ledger, drum: [Denomination]) -> Bool {
+  var room = free_room(setup, ledger)
+  for note in reverse drum {
+    store = home(setup, room, note) else return false
+    room[store] -= 1
+  }
+
+  true
+}
+
+// A store that has lost its count takes no more notes.
+fn free_room(setup: Setup, ledger: Ledger) -> List<Int> {
+  List.filled_by(setup.stores.size, store => {
+    pile = ledger.pile(:store(store))
+    if pile.is_counted { setup.capacity(:store(store)) - pile.notes.size } else { 0 }
+  })
+}
+
+// Prefers the store that takes the fewest denominations, since a mixed one buries its notes.
+fn home(setup: Setup, room: [Int], note: Denomination) -> Int? {
+  var best: Int? = none
+  for i, store in setup.stores {
+    if room[i] <= 0 or not store.values.has(note.value) { continue }
+    if best is not some(other) or store.values.size < setup.stores[other].values.size { best = i }
+  }
+
+  best
+}
