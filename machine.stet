@@ -67,8 +67,8 @@ Fault is Shown {
   fn text(self) -> Text {
     match self {
       :jammed(sensor) => "a note is jammed at sensor {sensor}"
-      :gate_stuck(holder) => "the gate of {holder} is stuck"
-      :feeder_stuck(holder) => "{holder} won't feed"
+      :gate_stuck(holder) => "the gate of {holder.label()} is stuck"
+      :feeder_stuck(holder) => "{holder.label()} won't feed"
       :shutter_stuck => "the shutter is stuck"
       :box_full => "the reject box is full"
       :cover_opened => "the cover has been opened"
@@ -76,13 +76,11 @@ Fault is Shown {
   }
 }
 
-Holder is Shown {
-  fn text(self) -> Text {
-    match self {
-      :slot => "the slot"
-      :drum => "the drum"
-      :store(store) => "store {store}"
-    }
+pub fn Holder.label(self) -> Text {
+  match self {
+    :slot => "the slot"
+    :drum => "the drum"
+    :store(store) => "store {store}"
   }
 }
 

@@ -47,6 +47,24 @@ pub fn Ledger.new(store_count: Size) -> Ledger {
   Ledger { piles: List.filled(store_count + 2, Pile {}) }
 }
 
+// Rebuilds books that were saved, or returns none if their money doesn't add up.
+pub fn Ledger.restore(
+  take piles: List<Pile>,
+  movement: Movement,
+  rejects: Rejects,
+  totals: Totals,
+  job: Job,
+) -> Ledger? {
+  if totals.accepted != accounted_for(piles, movement, rejects, totals) { return none }
+  Ledger { piles, movement, rejects, totals, job }
+}
+
+fn accounted_for(piles: [Pile], movement: Movement, rejects: Rejects, totals: Totals) -> Int {
+  on_path = if movement is :carrying(transit) { transit.cargo.tally().value } else { 0 }
+  inside = piles.sum(pile => pile.value()) + on_path + rejects.tally.value
+  inside + totals.returned + totals.paid + totals.collected + totals.uncertain
+}
+
 pub fn Pile.value(self) -> Size { @notes.sum(note => note.value) }
 
 fn Cargo.tally(self) -> Tally {
