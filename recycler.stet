@@ -1,3 +1,134 @@
 // A driver for a banknote recycler, which takes notes in and gives the same notes back as change.
+//
+// Each call returns once the machine has stopped. One that fails with a `Refusal` leaves the driver
+// ready for another. After any other failure, `recover` has to succeed first.
 
 pub module
+
+import ./core/job
+import ./core/journal
+import ./core/ledger
+import ./core/mover { Mover }
+import ./core/routing
+import ./core/transport
+import ./machine { Machine }
+import ./setup { Setup, Value }
+
+pub type Job = job.Job
+pub type Phase = job.Phase
+pub type Ending = job.Ending
+pub type Pile = ledger.Pile
+pub type Rejects = ledger.Rejects
+pub type Tally = ledger.Tally
+pub type Totals = ledger.Totals
+pub type Rejection = routing.Rejection
+pub type MemoryError = journal.MemoryError
+
+pub type Refusal = needs_recovery | not_empty | no_deposit | box_full
+
+Refusal is Shown {
+  fn text(self) -> Text {
+    match self {
+      :needs_recovery => "the driver has to recover first"
+      :not_empty => "the machine has notes in it"
+      :no_deposit => "no deposit is open"
+      :box_full => "the reject box has to be emptied first"
+    }
+  }
+}
+
+// What became of the top note in the slot. If the driver loses track of it, the whole deposit is
+// returned.
+pub type Intake = slot_empty | accepted(Value) | handed_back(Rejection) | deposit_returned
+
+pub data Counts { drum: Pile, stores: List<Pile>, rejects: Rejects, totals: Totals }
+
+// A copy would have books of its own for the same machine, so there can't be one.
+pub unique type Driver { mover: Mover, is_ready: Bool }
+
+// The number of bytes that `Memory` has to have.
+pub fn memory_size(setup: Setup) -> Size { journal.memory_size(setup) }
+
+// Starts new books for a machine that has no notes in it, in place of any that were saved.
+pub fn Driver.install(take setup: Setup) -> Driver fails Refusal | machine.Fault | machine.Offline
+    uses machine.Machine, machine.Memory {
+  senses = Machine.sense()
+  if senses.path != 0 or senses.occupied != 0 or not senses.is_box_empty { fail Refusal.not_empty }
+  Machine.reset_cover_latch()
+
+  var driver = Driver { mover: Mover(setup), is_ready: false }
+  driver.mover.save()
+  driver.settle()
+  driver
+}
+
+// The job that's under way, or else the last one.
+pub fn Driver.job(self) -> Job { @mover.ledger.job }
+
+// Notes that a fault has left on the path or behind the shutter aren't listed until it's cleared.
+pub fn Driver.counts(self) -> Counts {
+  books = @mover.ledger
+  Counts {
+    drum: books.pile(:drum),
+    stores: copy books.piles[2..],
+    rejects: books.rejects,
+    totals: books.totals,
+  }
+}
+
+// Takes the top note from the slot onto the drum, or hands it back. Either way, that opens a
+// deposit if there isn't one, and it stays open until it's confirmed or canceled.
+pub fn Driver.accept(edit self) -> Intake fails Refusal | machine.Fault | machine.Offline
+    uses machine.Machine, machine.Memory {
+  @check_ready()
+  senses = transport.sense()
+  if not senses.has_notes(:slot) { return :slot_empty }
+  if senses.is_box_full { fail Refusal.box_full }
+
+  @is_ready = false
+  mover.close_shutter()
+  if @job().phase.is_idle() { @mover.ledger.begin_deposit() }
+  moved = @mover.move_from(:slot)
+  @settle()
+
+  if @job().phase is not :accepting { return :deposit_returned }
+  route = moved else return :handed_back(:wont_feed)
+  if route.verdict is :verified(note) { return :accepted(note.value) }
+  :handed_back(route.rejection else panic("a note that's handed back has a reason"))
+}
+
+// Credits the deposit, and moves its notes to the stores.
+pub fn Driver.confirm(edit self) -> Job fails Refusal | machine.Fault | machine.Offline
+    uses machine.Machine, machine.Memory {
+  @start_closing_deposit()
+  @mover.ledger.confirm_deposit()
+  @mover.save()
+  @settle()
+  @job()
+}
+
+// Gives the deposit's own notes back.
+pub fn Driver.cancel(edit self) -> Job fails Refusal | machine.Fault | machine.Offline
+    uses machine.Machine, machine.Memory {
+  @start_closing_deposit()
+  @mover.ledger.cancel_deposit()
+  @mover.save()
+  @settle()
+  @job()
+}
+
+fn Driver.start_closing_deposit(edit self) {
+  @check_ready()
+  if @job().phase is not :accepting { fail Refusal.no_deposit }
+  @is_ready = false
+  _ = transport.sense()  // This fails if someone has been at the drum.
+}
+
+fn Driver.check_ready(self) {
+  if not @is_ready { fail Refusal.needs_recovery }
+}
+
+fn Driver.settle(edit self) {
+  @mover.settle()
+  @is_ready = true
+}

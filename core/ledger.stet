@@ -145,6 +145,10 @@ pub fn Ledger.holds_exactly(self, holder: Holder, amount: Int) -> Bool {
   @movement is :still and @pile(holder).is_counted and @pile(holder).value() == amount
 }
 
+pub fn Ledger.may_open_shutter(self) -> Bool {
+  not @job.phase.is_payout() or (@job.phase is :presenting and @holds_exactly(:slot, @job.amount))
+}
+
 pub fn Ledger.begin_pick(edit self, source: Holder) {
   require @movement is :still
 

@@ -1,0 +1,131 @@
+// Moves one piece at a time, and saves each stage before the machine acts on it.
+//
+// A move has three saves: before the pick, after the measurement, and after the arrival. A piece
+// can't leave the path before the second, so a restart can always measure it again or carry it on.
+import ../machine { Fault, Holder, Machine }
+import ../setup { Setup }
+import ./journal { Journal }
+import ./ledger { Ledger, Transit }
+import ./routing { Route }
+import ./transport
+
+pub type Mover { pub readonly setup: Setup, pub ledger: Ledger, journal: Journal }
+
+// Returns a mover with empty books, which haven't been saved.
+pub fn Mover.new(take setup: Setup) -> Mover {
+  Mover { ledger: Ledger(setup.stores.size), journal: Journal(setup), setup }
+}
+
+pub fn Mover.save(edit self) { @journal.save(@setup, @ledger) }
+
+// Takes the holder's top piece to wherever it belongs. Returns none if the holder won't feed.
+pub fn Mover.move_from(edit self, source: Holder) -> Route? {
+  for _ in 0..transport.attempts {
+    @ledger.begin_pick(source)
+    @save()
+    Machine.pick(source)
+    if @finish_pick(source) is some(route) { return route }
+  }
+
+  none
+}
+
+fn Mover.finish_pick(edit self, source: Holder) -> Route? {
+  reading = transport.measure(@setup) else {
+    @ledger.abandon_pick()
+    @save()
+    return none
+  }
+
+  route = routing.route(@setup, @ledger, source, reading)
+  @ledger.depart(route.verdict, route.destination)
+  @save()
+  @finish_delivery()
+  route
+}
+
+fn Mover.finish_delivery(edit self) {
+  if @ledger.movement is :carrying(transit) and not @carry(transit) {
+    @ledger.lose_track()
+    @save()
+  }
+
+  if @ledger.movement is :flushing(destination) {
+    _ = transport.deliver(@setup, destination, :anything)
+  }
+
+  @ledger.arrive()
+  @reconcile()
+}
+
+fn Mover.carry(edit self, transit: Transit) -> Bool {
+  expected: transport.Expected = if transit.cargo is :unknown { :pieces } else { :one_piece }
+  transport.deliver(@setup, transit.destination, expected) catch Fault(fault) {
+    // The piece is known to be on the path, so if it's gone later, an attendant has taken it.
+    if fault is :jammed(_) | :gate_stuck(_) {
+      @ledger.set_halted(true)
+      @save()
+    }
+
+    fail fault
+  }
+}
+
+fn Mover.reconcile(edit self) {
+  @ledger.reconcile(transport.sense(), false)
+  @save()
+}
+
+// Fails unless the reject box has room for the next pick.
+pub fn check_box() {
+  if transport.sense().is_box_full { fail Fault.box_full }
+}
+
+// Moves everything out of the holder. It goes by the sensor, since the pile may have no count.
+fn Mover.drain(edit self, source: Holder) {
+  while transport.sense().has_notes(source) {
+    if @ledger.unknown_destination() is :reject_box { check_box() }
+    close_shutter()
+    _ = @move_from(source) else fail Fault.feeder_stuck(source)
+  }
+}
+
+// Does what's left of the job, unless it's a deposit that can go on, and then opens the shutter.
+pub fn Mover.settle(edit self) {
+  if @ledger.job.phase is :accepting and @ledger.job.has_lost_track {
+    @ledger.cancel_deposit()
+    @save()
+  }
+
+  match @ledger.job.phase {
+    :storing | :returning => @end_by_draining(:drum)
+    :withdrawing => @end_by_draining(:slot)
+    :accepting | :unused | :ended(_) => {}
+    :gathering | :presenting => panic("a payout has to be presented or abandoned first")
+  }
+
+  // Anything that's on the drum now belongs to no deposit, and mustn't join the next one.
+  if @ledger.job.phase.is_idle() { @drain(:drum) }
+  open_shutter(@ledger)
+}
+
+fn Mover.end_by_draining(edit self, source: Holder) {
+  @drain(source)
+  @ledger.reconcile(transport.sense(), false)
+  @ledger.end_job()
+  @save()
+}
+
+pub fn close_shutter() {
+  if not transport.sense().is_shutter_open { return }
+  Machine.set_shutter(false)
+  if transport.sense().is_shutter_open { fail Fault.shutter_stuck }
+}
+
+// This is the only function that opens the shutter.
+pub fn open_shutter(ledger: Ledger) {
+  require ledger.may_open_shutter()
+
+  Machine.set_shutter(true)
+  if not transport.sense().is_shutter_open { fail Fault.shutter_stuck }
+}

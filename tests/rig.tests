@@ -1,0 +1,90 @@
+// A driver on a simulated machine, and the checks that compare its books with where the notes are.
+import ../core/samples { small_machine }
+import ../machine { Holder, Machine, Memory }
+import ../recycler { Driver, Intake, Job, Pile }
+import ../setup { Denomination }
+import ../simulator { Note, Simulator }
+
+pub unique type Rig { pub machine: Simulator, pub driver: Driver }
+
+pub fn Rig.new(box_capacity: Size = 100) -> Rig {
+  setup = small_machine()
+  var machine = Simulator(setup, recycler.memory_size(setup), box_capacity)
+  driver = with Machine, Memory = edit machine { Driver.install(setup) }
+  Rig { machine, driver }
+}
+
+// Returns a rig whose stores have been filled by depositing the notes one by one.
+pub fn stocked(notes: [Denomination], box_capacity: Size = 100) -> Rig {
+  var rig = Rig(box_capacity)
+  for note in notes {
+    _ = rig.offer([note])
+    _ = rig.confirm()
+  }
+
+  rig
+}
+
+pub fn Rig.accept(edit self) -> Intake {
+  with Machine, Memory = edit @machine { @driver.accept() }
+}
+
+pub fn Rig.confirm(edit self) -> Job {
+  with Machine, Memory = edit @machine { @driver.confirm() }
+}
+
+pub fn Rig.cancel(edit self) -> Job {
+  with Machine, Memory = edit @machine { @driver.cancel() }
+}
+
+// Prints a note and lays it in the slot.
+pub fn Rig.insert(edit self, denomination: Denomination) -> Note {
+  note = @machine.print(denomination)
+  @machine.insert(note)
+  note
+}
+
+// Has each note accepted, and returns them.
+pub fn Rig.offer(edit self, denominations: [Denomination]) -> List<Note> {
+  var notes = List<Note>()
+  for denomination in denominations {
+    notes.push(@insert(denomination))
+    expect @accept() == :accepted(denomination.value)
+  }
+
+  notes
+}
+
+pub fn value_of(notes: [Note]) -> Int { notes.sum(note => note.value) }
+pub fn serials(notes: [Note]) -> List<Int> { notes.map(note => note.serial).sorted() }
+
+fn expect_matches(pile: Pile, notes: [Note]) {
+  if not pile.is_counted { return }
+  expect pile.notes.map(note => Int(note.value)) == notes.map(note => Int(note.value))
+}
+
+// Each count is exact or says that it isn't, and they add up to what was accepted.
+pub fn Rig.expect_honest(self) {
+  counts = @driver.counts()
+  expect @machine.notes_on_path().is_empty()
+  expect_matches(counts.drum, @machine.notes_in(:drum))
+  for i, pile in counts.stores { expect_matches(pile, @machine.notes_in(Holder.store(i))) }
+
+  booked = (counts.rejects.tally.notes, counts.rejects.tally.value)
+  actual = (@machine.reject_box.size, value_of(@machine.reject_box))
+  expect booked.0 <= actual.0 and booked.1 <= actual.1
+  if counts.rejects.is_exact { expect booked.0 == actual.0 and booked.1 == actual.1 }
+
+  totals = counts.totals
+  held = counts.drum.value() + counts.stores.sum(pile => pile.value()) + booked.1
+  expect totals.accepted
+    == held + totals.returned + totals.paid + totals.collected + totals.uncertain
+}
+
+// The counts are honest, and none is in doubt.
+pub fn Rig.expect_exact(self) {
+  @expect_honest()
+  counts = @driver.counts()
+  expect counts.drum.is_counted and counts.stores.all(pile => pile.is_counted)
+  expect counts.rejects.is_exact and counts.totals.uncertain == 0
+}
