@@ -9,6 +9,7 @@ import ./core/job
 import ./core/journal
 import ./core/ledger
 import ./core/mover { Mover }
+import ./core/payout
 import ./core/routing
 import ./core/transport
 import ./machine { Machine }
@@ -24,7 +25,14 @@ pub type Totals = ledger.Totals
 pub type Rejection = routing.Rejection
 pub type MemoryError = journal.MemoryError
 
-pub type Refusal = needs_recovery | not_empty | no_deposit | box_full
+pub type Refusal =
+  | needs_recovery
+  | not_empty
+  | no_deposit
+  | deposit_open
+  | slot_occupied
+  | box_full
+  | no_change
 
 Refusal is Shown {
   fn text(self) -> Text {
@@ -32,6 +40,9 @@ Refusal is Shown {
       :needs_recovery => "the driver has to recover first"
       :not_empty => "the machine has notes in it"
       :no_deposit => "no deposit is open"
+      :deposit_open => "the deposit has to be confirmed or canceled first"
+      :slot_occupied => "the notes in the slot have to be taken first"
+      :no_change => "the stores can't make that amount"
       :box_full => "the reject box has to be emptied first"
     }
   }
@@ -114,6 +125,34 @@ pub fn Driver.cancel(edit self) -> Job fails Refusal | machine.Fault | machine.O
   @mover.ledger.cancel_deposit()
   @mover.save()
   @settle()
+  @job()
+}
+
+// Whether the stores can make the amount, provided that no note turns out to be doubtful.
+pub fn Driver.can_pay(self, amount: Size) -> Bool { payout.is_possible(@mover, amount) }
+
+// Presents exactly the amount, or else presents nothing and fails.
+pub fn Driver.pay(edit self, amount: Size) -> Job fails Refusal | machine.Fault | machine.Offline
+    uses machine.Machine, machine.Memory {
+  @check_ready()
+  if not @job().phase.is_idle() { fail Refusal.deposit_open }
+  if transport.sense().is_box_full { fail Refusal.box_full }
+  if not @can_pay(amount) { fail Refusal.no_change }
+
+  // The slot is checked with the shutter closed, so that nothing can be added to it afterward.
+  @is_ready = false
+  mover.close_shutter()
+  if transport.sense().has_notes(:slot) {
+    @settle()
+    fail Refusal.slot_occupied
+  }
+
+  if not payout.run(edit @mover, amount) {
+    @settle()
+    fail Refusal.no_change
+  }
+
+  @is_ready = true
   @job()
 }
 

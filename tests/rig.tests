@@ -37,6 +37,10 @@ pub fn Rig.cancel(edit self) -> Job {
   with Machine, Memory = edit @machine { @driver.cancel() }
 }
 
+pub fn Rig.pay(edit self, amount: Size) -> Job {
+  with Machine, Memory = edit @machine { @driver.pay(amount) }
+}
+
 // Prints a note and lays it in the slot.
 pub fn Rig.insert(edit self, denomination: Denomination) -> Note {
   note = @machine.print(denomination)
