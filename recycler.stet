@@ -73,6 +73,25 @@ pub fn Driver.install(take setup: Setup) -> Driver fails Refusal | machine.Fault
   driver
 }
 
+// Reads the saved books after a restart. Nothing moves until `recover` is called.
+pub fn Driver.load(take setup: Setup) -> Driver fails journal.MemoryError | machine.Offline
+    uses machine.Memory {
+  var driver = Driver { mover: Mover(setup), is_ready: false }
+  driver.mover.load()
+  driver
+}
+
+// Clears the path and settles the job that was interrupted, after a restart, a fault or a visit
+// from an attendant. Returns the latest job, which has ended or is a deposit that's still open.
+// That may be one whose outcome the caller already has, so go by its number.
+pub fn Driver.recover(edit self) -> Job fails journal.MemoryError | machine.Fault | machine.Offline
+    uses machine.Machine, machine.Memory {
+  @is_ready = false
+  @mover.recover()
+  @is_ready = true
+  @job()
+}
+
 // The job that's under way, or else the last one.
 pub fn Driver.job(self) -> Job { @mover.ledger.job }
 

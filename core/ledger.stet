@@ -241,8 +241,29 @@ pub fn Ledger.lose_track(edit self) {
   @give_up_on_path()
 }
 
-// Records that someone had the cover open, and may have taken away what was on the path.
-pub fn Ledger.disturb(edit self, is_path_clear: Bool) {
+// Brings saved books up to date with what the sensors show after an interruption.
+pub fn Ledger.resume(edit self, senses: Senses) {
+  // The shutter is closed before a payout starts, and only presenting it opens the shutter again.
+  if @job.phase is :presenting and senses.is_shutter_open {
+    @end_job()
+  } else if @job.phase is :gathering | :presenting {
+    @abandon_payout()
+  }
+
+  if senses.cover is not :closed {
+    // Nobody can vouch for a drum that has been open to a hand.
+    if @job.phase is :accepting { @cancel_deposit() }
+    @disturb(senses.path == 0)
+    @reconcile(senses, true)
+  } else if @movement is :still {
+    @disturb(senses.path == 0)
+  }
+
+  @set_halted(false)
+}
+
+// Records that something may have been taken from the path, or left on it.
+fn Ledger.disturb(edit self, is_path_clear: Bool) {
   match @movement {
     :carrying(transit) if transit.is_halted and is_path_clear => {
       @write_off(transit.cargo.tally().value)

@@ -16,7 +16,30 @@ pub fn Mover.new(take setup: Setup) -> Mover {
   Mover { ledger: Ledger(setup.stores.size), journal: Journal(setup), setup }
 }
 
+pub fn Mover.load(edit self) { @ledger = @journal.load(@setup) }
 pub fn Mover.save(edit self) { @journal.save(@setup, @ledger) }
+
+// Goes back to the saved books, and takes the path and the job from there to a resting state. It's
+// safe to cut this short at any point, and run it again.
+pub fn Mover.recover(edit self) {
+  @load()
+  senses = Machine.sense()
+  if senses.cover is :open { fail Fault.cover_opened }
+
+  @ledger.resume(senses)
+  @save()
+  if senses.cover is :was_opened { Machine.reset_cover_latch() }
+
+  if @ledger.movement is not :still { close_shutter() }
+  match @ledger.movement {
+    :still => {}
+    :picking(source) => _ = @finish_pick(source)
+    :carrying(_) | :flushing(_) => @finish_delivery()
+  }
+
+  @reconcile()
+  @settle()
+}
 
 // Takes the holder's top piece to wherever it belongs. Returns none if the holder won't feed.
 pub fn Mover.move_from(edit self, source: Holder) -> Route? {

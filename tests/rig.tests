@@ -41,6 +41,24 @@ pub fn Rig.pay(edit self, amount: Size) -> Job {
   with Machine, Memory = edit @machine { @driver.pay(amount) }
 }
 
+pub fn Rig.recover(edit self) -> Job {
+  with Machine, Memory = edit @machine { @driver.recover() }
+}
+
+// Brings the power back, with a driver that knows only what was saved.
+pub fn Rig.reboot(edit self) {
+  @machine.restore_power()
+  @driver = with Memory = edit @machine { Driver.load(small_machine()) }
+}
+
+// An attendant clears the path, and keeps what was on it.
+pub fn Rig.clear_jam(edit self) -> List<Note> {
+  @machine.open_cover()
+  notes = @machine.clear_path()
+  @machine.close_cover()
+  notes
+}
+
 // Prints a note and lays it in the slot.
 pub fn Rig.insert(edit self, denomination: Denomination) -> Note {
   note = @machine.print(denomination)

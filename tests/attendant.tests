@@ -1,0 +1,106 @@
+import ../core/samples { five, ten, twenty }
+import ../machine { Fault }
+import ../recycler { Job, Pile, Refusal }
+import ./rig { Rig, serials, stocked }
+
+test "a note that's taken out of a jam isn't counted as paid" {
+  var rig = stocked([five, ten])
+  rig.machine.plan_mishaps([:smooth, :jam(each(400, 650))])
+  expect rig.pay(15) fails Fault.jammed(_)
+  expect rig.recover() fails Fault.jammed(_)
+  expect rig.machine.take_notes().is_empty()
+
+  expect rig.clear_jam().size == 1
+  expect rig.recover()
+    == Job { number: 3, phase: :ended(:not_paid), amount: 15, has_lost_track: true }
+  expect rig.machine.take_notes().is_empty()
+  expect rig.driver.counts().totals.uncertain == 10
+  expect rig.driver.counts().stores.all(pile => pile.is_counted) and rig.driver.can_pay(5)
+  rig.expect_honest()
+}
+
+test "a jam before the head leaves its store in doubt until that's emptied" {
+  var rig = stocked([ten, ten, ten])
+  rig.machine.plan_mishaps([:jam(50)])
+  expect rig.pay(10) fails Fault.jammed(0)
+  _ = rig.clear_jam()
+  _ = rig.recover()
+  expect not rig.driver.counts().stores[1].is_counted
+
+  rig.machine.open_cover()
+  _ = rig.machine.empty(:store(1))
+  rig.machine.close_cover()
+  _ = rig.recover()
+  expect rig.driver.counts().stores[1] == Pile {}
+  expect rig.driver.counts().totals.uncertain == 30
+  rig.expect_honest()
+}
+
+test "a jam in a deposit returns the rest of it, and reports what's owed" {
+  var rig = Rig()
+  notes = rig.offer([five, ten])
+  _ = rig.insert(twenty)
+  rig.machine.plan_mishaps([:jam(500)])
+  expect rig.accept() fails Fault.jammed(4)
+  _ = rig.clear_jam()
+  expect rig.recover()
+    == Job { number: 1, phase: :ended(:returned), amount: 35, settled: 15, has_lost_track: true }
+  expect serials(rig.machine.take_notes()) == serials(notes)
+  rig.expect_honest()
+}
+
+test "a confirmed deposit is credited despite a jam" {
+  var rig = Rig()
+  _ = rig.offer([five, ten])
+  rig.machine.plan_mishaps([:jam(each(50, 500))])
+  expect rig.confirm() fails Fault.jammed(_)
+  _ = rig.clear_jam()
+  expect rig.recover() is Job { phase: :ended(:credited), settled: 15, .. }
+  rig.expect_honest()
+}
+
+test "a deposit can't be confirmed once the cover has been open" {
+  var rig = Rig()
+  notes = rig.offer([five])
+  rig.machine.open_cover()
+  expect rig.confirm() fails Fault.cover_opened
+  expect rig.recover() fails Fault.cover_opened
+  rig.machine.close_cover()
+  expect rig.recover().phase == :ended(:returned)
+  expect rig.machine.take_notes() == notes
+  rig.expect_exact()
+}
+
+test "a payout that a stuck shutter hides isn't paid" {
+  var rig = stocked([five])
+  with machine.Machine = edit rig.machine { machine.Machine.set_shutter(false) }
+  rig.machine.stick(:shutter)
+  expect rig.pay(5) fails Fault.shutter_stuck
+  _ = rig.clear_jam()
+  expect rig.recover().phase == :ended(:not_paid)
+  expect rig.machine.take_notes().is_empty() and rig.driver.can_pay(5)
+  rig.expect_exact()
+}
+
+test "a full reject box stops the machine until it's collected" {
+  var rig = stocked([five, five, five], box_capacity: 1)
+  rig.machine.plan_mishaps([:scuff])
+  expect rig.pay(5) fails Fault.box_full
+  expect rig.recover().phase == :ended(:not_paid)
+  expect rig.pay(5) fails Refusal.box_full
+
+  rig.machine.open_cover()
+  _ = rig.machine.empty_box()
+  rig.machine.close_cover()
+  _ = rig.recover()
+  expect rig.driver.counts().totals.collected == 5 and rig.pay(10).settled == 10
+  rig.expect_exact()
+}
+
+test "a driver that has been loaded has to recover first" {
+  var rig = stocked([five])
+  rig.reboot()
+  expect rig.pay(5) fails Refusal.needs_recovery
+  expect rig.recover() is Job { number: 1, phase: :ended(:credited), .. }
+  expect rig.pay(5).number == 2
+}
