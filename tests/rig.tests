@@ -51,6 +51,14 @@ pub fn Rig.reboot(edit self) {
   @driver = with Memory = edit @machine { Driver.load(small_machine()) }
 }
 
+// Returns another machine in the same state, with a driver of its own.
+pub fn Rig.duplicate(self) -> Rig {
+  var machine = @machine
+  var driver = with Memory = edit machine { Driver.load(small_machine()) }
+  with Machine, Memory = edit machine { _ = driver.recover() }
+  Rig { machine, driver }
+}
+
 // An attendant clears the path, and keeps what was on it.
 pub fn Rig.clear_jam(edit self) -> List<Note> {
   @machine.open_cover()

@@ -1,0 +1,125 @@
+// Cuts the power at every operation of a job: each millimeter of the belt, and inside each write.
+// With no hands in the machine, every count has to come out exact.
+import ../core/samples { five, ten, twenty }
+import ../machine { Fault, Offline }
+import ../recycler { Job, Refusal }
+import ../simulator { Mishap, Simulator }
+import ./rig { Rig, serials, stocked, value_of }
+
+// Runs the work with each cut in turn, until there's one that it finishes before. After each, the
+// power fails again during the recovery, and then the check is given the job that's reported.
+fn at_every_cut(
+  start: Rig,
+  work: fn(edit Rig) fails Offline | Fault | Refusal,
+  check: fn(edit Rig, Job),
+) {
+  var cut = 0
+  loop {
+    var trial = start.duplicate(), has_finished = true
+    trial.machine.cut_power_after(cut)
+    work(edit trial) catch Offline {} { has_finished = false }
+
+    trial.reboot()
+    trial.machine.cut_power_after(second_cut(cut))
+    _ = trial.recover() catch Offline {} {}
+
+    trial.reboot()
+    job = trial.recover()
+    trial.expect_exact()
+    check(edit trial, job)
+    if has_finished { return }
+    cut += 1
+  }
+}
+
+// Half of these fall among a recovery's first reads and writes, and the rest are spread over it.
+fn second_cut(first: Int) -> Size {
+  if first % 2 == 0 { first / 2 % 24 } else { first * 37 % 1500 }
+}
+
+test "a note that's being accepted ends in the deposit or in the slot" {
+  set_time_limit(120s)
+  var start = Rig()
+  notes = start.offer([five]) + [start.insert(ten), start.insert(twenty)]
+  start.machine.plan_mishaps([each(Mishap.smooth, :extra(1, 20), :snag(150))])
+  at_every_cut(
+    start,
+    (edit trial) => { _ = trial.accept() },
+    (edit trial, job) => {
+      expect job.phase == :accepting and not job.has_lost_track
+      expect job.amount == value_of(trial.machine.notes_in(:drum))
+      expect serials(trial.machine.notes_in(:drum) + trial.machine.take_notes()) == serials(notes)
+    },
+  )
+}
+
+test "a deposit that's being confirmed is credited in full, or is still open" {
+  set_time_limit(120s)
+  var start = Rig()
+  notes = start.offer([five, ten])
+  at_every_cut(
+    start,
+    (edit trial) => { _ = trial.confirm() },
+    (edit trial, job) => {
+      if job.phase is :accepting {
+        expect trial.machine.notes_in(:drum) == notes
+      } else {
+        expect job == Job { number: 1, phase: :ended(:credited), amount: 15, settled: 15 }
+        expect trial.driver.can_pay(15)
+      }
+
+      expect trial.machine.take_notes().is_empty()
+    },
+  )
+}
+
+test "a deposit that's being canceled comes back whole, or is still open" {
+  set_time_limit(120s)
+  var start = Rig()
+  notes = start.offer([five, ten])
+  at_every_cut(
+    start,
+    (edit trial) => { _ = trial.cancel() },
+    (edit trial, job) => {
+      if job.phase is :accepting {
+        expect trial.machine.notes_in(:drum) == notes
+      } else {
+        expect job == Job { number: 1, phase: :ended(:returned), amount: 15, settled: 15 }
+        expect serials(trial.machine.take_notes()) == serials(notes)
+      }
+    },
+  )
+}
+
+test "a payout is reported as paid exactly when the customer has all of it" {
+  set_time_limit(120s)
+  var start = stocked([five, ten, ten, ten])
+  start.machine.plan_mishaps([:smooth, each(Mishap.smooth, :extra(1, 50))])
+  at_every_cut(
+    start,
+    (edit trial) => { _ = trial.pay(15) },
+    (edit trial, job) => {
+      received = value_of(trial.machine.take_notes())
+      expect received == if job.number == 5 and job.phase == :ended(:paid) { 15 } else { 0 }
+      expect trial.driver.counts().totals.paid == received
+    },
+  )
+}
+
+test "a note that's taken from the path while the power is off is never paid" {
+  set_time_limit(120s)
+  start = stocked([five, ten])
+  last_cut = 1600
+  for cut in 0..=last_cut {
+    var trial = start.duplicate()
+    trial.machine.cut_power_after(cut)
+    _ = trial.pay(15) catch Offline {} {}
+    removed = value_of(trial.clear_jam())
+    trial.reboot()
+    job = trial.recover()
+    trial.expect_honest()
+    expect value_of(trial.machine.take_notes()) == if job.phase == :ended(:paid) { 15 } else { 0 }
+    expect trial.driver.counts().totals.uncertain >= removed
+    if cut == last_cut { expect job.phase == :ended(:paid) }
+  }
+}
