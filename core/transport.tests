@@ -84,3 +84,25 @@ test "a note isn't sent toward a gate that's stuck" {
     expect Machine.sense().path == entry_bit
   }
 }
+
+// A belt that loses one step in every 25.
+type WornBelt { steps: Int = 0 }
+
+WornBelt is Machine {
+  forward sense, pick, set_gate, set_shutter, reset_cover_latch
+
+  fn step(edit self, direction: Direction) -> Senses {
+    @steps += 1
+    if @steps % 25 == 0 { Machine.sense() } else { Machine.step(direction) }
+  }
+}
+
+test "a note that slips every time isn't given a length" with Machine = picked(:smooth) {
+  with Machine = WornBelt {} { expect measure(small_machine()) == :unreadable }
+}
+
+test "a note that vanishes before its gate hasn't arrived" with Machine = picked(:smooth) {
+  _ = measure(small_machine())
+  Machine.step.answer_next(Senses { ..Machine.sense(), path: 0 })
+  expect not deliver(small_machine(), :holder(:drum), :one_piece)
+}

@@ -1,6 +1,7 @@
-import ../core/samples { five, ten, twenty }
-import ../machine { Fault }
+import ../core/samples { fifty, five, ten, twenty }
+import ../machine { Fault, Machine }
 import ../recycler { Job, Pile, Refusal }
+import ../simulator { Mishap }
 import ./rig { Rig, serials, stocked }
 
 test "a note that's taken out of a jam isn't counted as paid" {
@@ -73,7 +74,7 @@ test "a deposit can't be confirmed once the cover has been open" {
 
 test "a payout that a stuck shutter hides isn't paid" {
   var rig = stocked([five])
-  with machine.Machine = edit rig.machine { machine.Machine.set_shutter(false) }
+  with Machine = edit rig.machine { Machine.set_shutter(false) }
   rig.machine.stick(:shutter)
   expect rig.pay(5) fails Fault.shutter_stuck
   _ = rig.clear_jam()
@@ -103,4 +104,36 @@ test "a driver that has been loaded has to recover first" {
   expect rig.pay(5) fails Refusal.needs_recovery
   expect rig.recover() is Job { number: 1, phase: :ended(:credited), .. }
   expect rig.pay(5).number == 2
+}
+
+test "nothing is picked while the shutter is stuck open" {
+  var rig = stocked([five])
+  rig.machine.stick(:shutter)
+  expect rig.pay(5) fails Fault.shutter_stuck
+  expect rig.machine.notes_in(:store(0)).size == 1
+}
+
+test "a cancel that the drum holds up is finished later" {
+  var rig = Rig()
+  notes = rig.offer([five])
+  rig.machine.plan_mishaps([Mishap.misfeed; 3])
+  expect rig.cancel() fails Fault.feeder_stuck(:drum)
+  expect rig.recover().phase == :ended(:returned)
+  expect rig.machine.take_notes() == notes
+  rig.expect_exact()
+}
+
+test "a payout is never wrong, even if the books are" {
+  var rig = stocked([twenty, fifty])
+
+  // This moves the fifty to the reject box without the driver's knowing.
+  with Machine = edit rig.machine {
+    Machine.set_gate(:store(2), false)
+    Machine.pick(:store(2))
+    for _ in 0..1400 { _ = Machine.step(:forward) }
+  }
+
+  expect rig.pay(50) fails Refusal.no_change
+  expect rig.machine.take_notes().is_empty()
+  rig.expect_honest()
 }
