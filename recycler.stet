@@ -15,6 +15,10 @@ import ./core/transport
 import ./machine { Machine }
 import ./setup { Setup, Value }
 
+// Gates and the shutter move only through the functions that have claims about when they may.
+claim never uses Machine.set_gate except [transport.swing]
+claim never uses Machine.set_shutter except [mover.open_shutter, mover.close_shutter]
+
 pub type Job = job.Job
 pub type Phase = job.Phase
 pub type Ending = job.Ending
@@ -131,6 +135,8 @@ pub fn Driver.accept(edit self) -> Intake fails Refusal | machine.Fault | machin
 pub fn Driver.confirm(edit self) -> Job fails Refusal | machine.Fault | machine.Offline
     uses machine.Machine, machine.Memory {
   @start_closing_deposit()
+
+  // allow(slow-guard): It adds up the drum's notes once for each deposit.
   @mover.ledger.confirm_deposit()
   @mover.save()
   @settle()
@@ -153,6 +159,8 @@ pub fn Driver.can_pay(self, amount: Size) -> Bool { payout.is_possible(@mover, a
 // Presents exactly the amount, or else presents nothing and fails.
 pub fn Driver.pay(edit self, amount: Size) -> Job fails Refusal | machine.Fault | machine.Offline
     uses machine.Machine, machine.Memory {
+  claim if succeeds { result.phase is :ended(:paid) and result.settled == amount }
+
   @check_ready()
   if not @job().phase.is_idle() { fail Refusal.deposit_open }
   if transport.sense().is_box_full { fail Refusal.box_full }

@@ -63,6 +63,7 @@ pub fn Profile.is_layered(self, setup: Setup) -> Bool {
 // none if the piece doesn't agree with the stack, or could be explained in more than one way.
 pub fn Profile.count_taken(self, setup: Setup, stack: [Denomination]) -> Size? {
   claim if result is some(count) { 1 <= count <= stack.size }
+  claim if result is not none and @identify(setup) is some(note) { stack.last() == note }
 
   top = try stack.last()
   if @identify(setup) is some(note) {

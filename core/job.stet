@@ -30,3 +30,8 @@ pub fn Phase.is_idle(self) -> Bool { self is :unused | :ended(_) }
 
 // During a payout the slot holds the kiosk's notes. At other times, what's there is the customer's.
 pub fn Phase.is_payout(self) -> Bool { self is :gathering | :presenting | :withdrawing }
+
+// An outcome that may have been reported is never changed.
+pub fn Job.lose_track(edit self) {
+  if not @phase.is_idle() { @has_lost_track = true }
+}

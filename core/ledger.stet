@@ -42,6 +42,15 @@ pub type Ledger {
   pub readonly totals: Totals = Totals {},
   pub readonly job: Job = Job {},
 } where 2 <= piles.size <= max_stores + 2
+  // No money drops out of the books, and none is counted twice.
+  claim @totals.accepted
+    == @piles.sum(pile => worth(pile.notes))
+      + worth_on_path(@movement)
+      + @rejects.tally.value
+      + @totals.returned
+      + @totals.paid
+      + @totals.collected
+      + @totals.uncertain
 
 pub fn Ledger.new(store_count: Size) -> Ledger {
   Ledger { piles: List.filled(store_count + 2, Pile {}) }
@@ -55,17 +64,29 @@ pub fn Ledger.restore(
   totals: Totals,
   job: Job,
 ) -> Ledger? {
-  if totals.accepted != accounted_for(piles, movement, rejects, totals) { return none }
+  on_path = if movement is :carrying(transit) { transit.cargo.tally().value } else { 0 }
+  inside = piles.sum(pile => pile.value()) + on_path + rejects.tally.value
+  gone = totals.returned + totals.paid + totals.collected + totals.uncertain
+  if inside + gone != totals.accepted { return none }
   Ledger { piles, movement, rejects, totals, job }
 }
 
-fn accounted_for(piles: [Pile], movement: Movement, rejects: Rejects, totals: Totals) -> Int {
-  on_path = if movement is :carrying(transit) { transit.cargo.tally().value } else { 0 }
-  inside = piles.sum(pile => pile.value()) + on_path + rejects.tally.value
-  inside + totals.returned + totals.paid + totals.collected + totals.uncertain
+pub spec fn worth(notes: [Denomination]) -> Int { notes.sum(note => note.value) }
+
+spec fn worth_on_path(movement: Movement) -> Int {
+  :carrying(transit) = movement else return 0
+  match transit.cargo {
+    :verified(note) => note.value
+    :doubtful(tally) => tally.value
+    :unknown => 0
+  }
 }
 
-pub fn Pile.value(self) -> Size { @notes.sum(note => note.value) }
+pub fn Pile.value(self) -> Size {
+  claim result == worth(@notes)
+
+  @notes.sum(note => note.value)
+}
 
 fn Cargo.tally(self) -> Tally {
   match self {
@@ -145,10 +166,6 @@ pub fn Ledger.holds_exactly(self, holder: Holder, amount: Int) -> Bool {
   @movement is :still and @pile(holder).is_counted and @pile(holder).value() == amount
 }
 
-pub fn Ledger.may_open_shutter(self) -> Bool {
-  not @job.phase.is_payout() or (@job.phase is :presenting and @holds_exactly(:slot, @job.amount))
-}
-
 pub fn Ledger.begin_pick(edit self, source: Holder) {
   require @movement is :still
 
@@ -178,11 +195,7 @@ pub fn Ledger.depart(edit self, verdict: Verdict, destination: Destination) {
 
       :verified(note)
     }
-    :doubtful(count) => {
-      edit notes = @piles[source.index()].notes
-      taken = notes.split_off(notes.size - count)
-      :doubtful(Tally { notes: count, value: taken.sum(note => note.value) })
-    }
+    :doubtful(count) => :doubtful(@piles[source.index()].remove_top(count))
     :unknown => {
       @lose_count(source)
       :unknown
@@ -192,47 +205,49 @@ pub fn Ledger.depart(edit self, verdict: Verdict, destination: Destination) {
   @movement = :carrying(Transit { source, destination, cargo })
 }
 
-// Records that the path is clear, and that what was on it has reached its destination.
-pub fn Ledger.arrive(edit self) {
-  match replace(edit @movement, :still) {
-    :carrying(transit) => @land(transit.cargo, transit.destination)
-    :flushing(destination) => {
-      @land(:unknown, destination)
-      @rejects.is_exact = false  // Some of it may have overshot.
-    }
-    :still | :picking(_) => panic("nothing was on its way")
-  }
+fn Pile.remove_top(edit self, count: Size) -> Tally {
+  taken = @notes.split_off(@notes.size - count)
+  Tally { notes: count, value: taken.sum(note => note.value) }
 }
 
-fn Ledger.land(edit self, cargo: Cargo, destination: Destination) {
-  tally = cargo.tally()
-  :holder(holder) = destination else {
-    @rejects.tally.notes += tally.notes
-    @rejects.tally.value += tally.value
-    if cargo is :unknown { @rejects.is_exact = false }
-    return
+// Records that the path is clear, and that what was on it has reached its destination.
+pub fn Ledger.arrive(edit self) {
+  (cargo, destination) = match @movement {
+    :carrying(transit) => (transit.cargo, transit.destination)
+    :flushing(destination) => (Cargo.unknown, destination)
+    :still | :picking(_) => panic("nothing was on its way")
   }
 
-  if not @is_booked(holder) {
-    @totals.returned += tally.value
-    @job.settled += tally.value
-  } else if cargo is :verified(note) and @pile(holder).is_counted {
-    @piles[holder.index()].notes.push(note)
-  } else {
-    @write_off(tally.value)
-    @lose_count(holder)
+  // Some of what was flushed may have overshot.
+  if @movement is :flushing(_) { @rejects.is_exact = false }
+
+  tally = cargo.tally()
+  match destination {
+    :reject_box => {
+      @rejects.tally.notes += tally.notes
+      @rejects.tally.value += tally.value
+      if cargo is :unknown { @rejects.is_exact = false }
+    }
+    :holder(holder) if not @is_booked(holder) => {
+      @totals.returned += tally.value
+      @job.settled += tally.value
+    }
+    :holder(holder) => if cargo is :verified(note) and @pile(holder).is_counted {
+      @piles[holder.index()].notes.push(note)
+    } else {
+      @lose_count(holder)
+      @totals.uncertain += tally.value
+    }
   }
+
+  @movement = :still
 }
 
 // Gives up on knowing what's in the holder.
 fn Ledger.lose_count(edit self, holder: Holder) {
   if not @is_booked(holder) { return }
-  @write_off(replace(edit @piles[holder.index()], Pile { is_counted: false }).value())
-}
-
-fn Ledger.write_off(edit self, value: Size) {
-  @totals.uncertain += value
-  if not @job.phase.is_idle() { @job.has_lost_track = true }
+  @totals.uncertain += replace(edit @piles[holder.index()], Pile { is_counted: false }).value()
+  @job.lose_track()
 }
 
 // Records that the sensors showed something on the path that the books can't explain.
@@ -264,30 +279,26 @@ pub fn Ledger.resume(edit self, senses: Senses) {
 
 // Records that something may have been taken from the path, or left on it.
 fn Ledger.disturb(edit self, is_path_clear: Bool) {
-  match @movement {
-    :carrying(transit) if transit.is_halted and is_path_clear => {
-      @write_off(transit.cargo.tally().value)
-      @movement = :still
-    }
-    :still if is_path_clear => {}
-    else => @give_up_on_path()
-  }
+  if is_path_clear and @movement is :still { return }
+  is_taken = is_path_clear and @movement is :carrying(transit) and transit.is_halted
+  @give_up_on_path()
+  if is_taken { @movement = :still }
 }
 
 fn Ledger.give_up_on_path(edit self) {
-  match replace(edit @movement, :flushing(:reject_box)) {
-    :still => @write_off(0)
+  @job.lose_track()
+  match @movement {
+    :still => @movement = :flushing(:reject_box)
     :picking(source) => {
-      @write_off(0)
       @lose_count(source)
       @movement = :flushing(@unknown_destination())
     }
     // The gate may already have turned it, so it has to keep its destination.
     :carrying(transit) => {
-      @write_off(transit.cargo.tally().value)
+      @totals.uncertain += transit.cargo.tally().value
       @movement = :flushing(transit.destination)
     }
-    :flushing(destination) => @movement = :flushing(destination)
+    :flushing(_) => {}
   }
 }
 
@@ -306,22 +317,33 @@ pub fn Ledger.reconcile(edit self, senses: Senses, after_visit: Bool) {
   require @movement is :still | :flushing(_)
 
   for holder in holders(@piles.size - 2) {
-    if not @is_booked(holder) { continue }
-    if not senses.has_notes(holder) {
-      value = replace(edit @piles[holder.index()], Pile {}).value()
-      @remove(value, after_visit and holder is :store(_))
-    } else if @pile(holder).is_counted and @pile(holder).notes.is_empty() {
-      @lose_count(holder)
+    if @is_booked(holder) {
+      @reconcile_pile(holder, senses.has_notes(holder), after_visit)
     }
   }
 
   if senses.is_box_empty {
-    @remove(replace(edit @rejects, Rejects {}).tally.value, after_visit)
+    value = replace(edit @rejects, Rejects {}).tally.value
+    book_removal(edit @totals, edit @job, value, after_visit)
   } else if @rejects.tally.notes == 0 {
     @rejects.is_exact = false
   }
 }
 
-fn Ledger.remove(edit self, value: Size, is_collected: Bool) {
-  if is_collected { @totals.collected += value } else if value > 0 { @write_off(value) }
+fn Ledger.reconcile_pile(edit self, holder: Holder, has_notes: Bool, after_visit: Bool) {
+  if not has_notes {
+    value = replace(edit @piles[holder.index()], Pile {}).value()
+    book_removal(edit @totals, edit @job, value, after_visit and holder is :store(_))
+  } else if @pile(holder).is_counted and @pile(holder).notes.is_empty() {
+    @lose_count(holder)
+  }
+}
+
+fn book_removal(edit totals: Totals, edit current: Job, value: Size, is_collected: Bool) {
+  if is_collected {
+    totals.collected += value
+  } else if value > 0 {
+    totals.uncertain += value
+    current.lose_track()
+  }
 }

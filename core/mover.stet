@@ -5,7 +5,7 @@
 import ../machine { Fault, Holder, Machine }
 import ../setup { Setup }
 import ./journal { Journal }
-import ./ledger { Ledger, Transit }
+import ./ledger { Ledger, Transit, worth }
 import ./routing { Route }
 import ./transport
 
@@ -140,6 +140,8 @@ fn Mover.end_by_draining(edit self, source: Holder) {
 }
 
 pub fn close_shutter() {
+  claim before Machine.set_shutter(is_open) { not is_open }
+
   if not transport.sense().is_shutter_open { return }
   Machine.set_shutter(false)
   if transport.sense().is_shutter_open { fail Fault.shutter_stuck }
@@ -147,7 +149,13 @@ pub fn close_shutter() {
 
 // This is the only function that opens the shutter.
 pub fn open_shutter(ledger: Ledger) {
-  require ledger.may_open_shutter()
+  // During a payout, the slot's verified notes total the amount, and no other is in it or coming.
+  proved require if ledger.job.phase.is_payout() {
+    ledger.job.phase is :presenting
+      and ledger.movement is :still
+      and ledger.piles[0].is_counted
+      and worth(ledger.piles[0].notes) == ledger.job.amount
+  }
 
   Machine.set_shutter(true)
   if not transport.sense().is_shutter_open { fail Fault.shutter_stuck }

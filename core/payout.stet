@@ -10,9 +10,15 @@ pub fn is_possible(state: Mover, amount: Size) -> Bool {
 
 // Returns whether the payout was presented. If it wasn't, its notes still have to be put back.
 pub fn run(edit state: Mover, amount: Size) -> Bool {
+  claim if succeeds and result {
+    state.ledger.job.phase is :ended(:paid) and state.ledger.job.settled == amount
+  }
+
   state.ledger.begin_payout(amount)
   var stuck = List<StoreIndex>()
   while not state.ledger.complete_payout() {
+    invariant state.ledger.job.amount == amount
+
     store = next_store(state, stuck) else {
       state.ledger.abandon_payout()
       state.save()

@@ -13,7 +13,9 @@ pub data Route { verdict: Verdict, destination: Destination, rejection: Rejectio
 pub fn route(setup: Setup, ledger: Ledger, source: Holder, reading: Reading) -> Route {
   // Until a deposit is confirmed, no note goes anywhere but to the drum or back to the customer.
   claim if ledger.job.phase is :accepting { result.destination is :holder(:drum | :slot) }
-  claim if ledger.job.phase is :returning { result.destination is :holder(:slot) }
+  claim if ledger.job.phase is :returning and source is :drum {
+    result.destination is :holder(:slot)
+  }
 
   // A note joins a payout only if the head and the books agree on what it is.
   claim if ledger.job.phase.is_payout() and result.destination is :holder(:slot) {
