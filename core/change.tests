@@ -63,7 +63,12 @@ test "it agrees with trying every depth" (small: SmallStacks, limit: SmallLimit,
   for amount in 0..60 {
     found = plan_for(stacks, amount, limit)
     if fewest_notes(stacks, amount) is some(fewest) and fewest <= limit {
-      expect found is some(depths) and depths.sum() == fewest
+      depths = found else panic("a plan was missed")
+      expect depths.sum() == fewest
+
+      var total = 0
+      for i, stack in stacks { total += stack[stack.size - depths[i]..].sum() }
+      expect total == amount
     } else {
       expect found is none
     }

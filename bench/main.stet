@@ -1,0 +1,78 @@
+// Fills the largest machine that a setup allows, restarts it and pays it all out again, and times
+// each part. The optional argument is how many notes a store holds. The times include the
+// simulator.
+import ../machine { Machine, Memory, max_stores }
+import ../recycler { Driver }
+import ../setup { Denomination, Setup, Store, max_bundle }
+import ../simulator { Simulator }
+
+// With no common factor and the largest ratio, these make the search's table as large as it can be.
+const values = [1, 3, 17, 101, 499, 997, 999, 1000]
+
+data BadCapacity {}
+
+BadCapacity is Shown {
+  fn text(self) -> Text { "the argument has to be a number from {max_bundle} to 65535" }
+}
+
+fn chosen_capacity() -> u16? {
+  [argument] = Env.args() else return if Env.args().is_empty() { 1000 } else { none }
+  capacity = try u16.of(try argument.to_int())
+  if capacity >= max_bundle { capacity } else { none }
+}
+
+fn largest_setup(capacity: u16) -> Setup {
+  notes = List.filled_by(max_stores, i => Denomination { value: values[i], length: 120 + 10 * i })
+  Setup(notes, 100, values.map(value => Store { values: [value], capacity }), max_bundle)
+}
+
+fn fill(edit driver: Driver, edit machine: Simulator, setup: Setup, capacity: Int) {
+  for denomination in setup.denominations {
+    for count in 1..=capacity {
+      machine.insert(machine.print(denomination))
+      with Machine, Memory = edit machine {
+        if driver.accept() is not :accepted(_) { panic("a good note was handed back") }
+        if count % max_bundle == 0 or count == capacity { _ = driver.confirm() }
+      }
+    }
+  }
+}
+
+// Each payout is a full bundle of the largest notes that are left.
+fn pay_all(edit driver: Driver, edit machine: Simulator, capacity: Int) {
+  for value in reverse values {
+    for done in 0..capacity by max_bundle {
+      amount = value * min(max_bundle, capacity - done)
+      _ = with Machine, Memory = edit machine { driver.pay(amount) }
+      if machine.take_notes().sum(note => note.value) != amount { panic("a payout was wrong") }
+    }
+  }
+}
+
+fn main() {
+  capacity = chosen_capacity() else fail BadCapacity {}
+  setup = largest_setup(capacity)
+  notes = max_stores * Int(capacity)
+  var machine = Simulator(setup, recycler.memory_size(setup))
+  var driver = with Machine, Memory = edit machine { Driver.install(setup) }
+
+  var start = Clock.monotonic()
+  fill(edit driver, edit machine, setup, capacity)
+  Console.print("deposit {notes} notes: {(Clock.monotonic() - start) / notes} a note")
+
+  start = Clock.monotonic()
+  with Machine, Memory = edit machine {
+    driver = Driver.load(setup)
+    _ = driver.recover()
+  }
+
+  Console.print("restart: {Clock.monotonic() - start}")
+
+  start = Clock.monotonic()
+  is_possible = driver.can_pay(99_999)
+  Console.print("the largest search ({is_possible}): {Clock.monotonic() - start}")
+
+  start = Clock.monotonic()
+  pay_all(edit driver, edit machine, capacity)
+  Console.print("pay out {notes} notes: {(Clock.monotonic() - start) / notes} a note")
+}

@@ -1,0 +1,30 @@
+import ../machine { Machine, Memory, max_stores }
+import ../recycler { Driver }
+import ../setup { Denomination, Setup, Store, max_bundle }
+import ../simulator { Simulator }
+
+test "the largest bundle goes to every store of the largest machine, and comes back" {
+  // The lengths run from the shortest that's allowed to the longest.
+  notes = List.filled_by(max_stores, i => Denomination { value: i + 1, length: 110 + 80 * i / 7 })
+  stores = notes.map(note => Store { values: [note.value], capacity: 0xffff })
+  setup = Setup(notes, 100, stores, max_bundle)
+  var machine = Simulator(setup, recycler.memory_size(setup))
+  var driver = with Machine, Memory = edit machine { Driver.install(setup) }
+
+  for i in 0..=max_bundle { machine.insert(machine.print(notes[i % max_stores])) }
+  with Machine, Memory = edit machine {
+    for _ in 0..max_bundle { expect driver.accept() is :accepted(_) }
+    expect driver.accept() == :handed_back(:drum_full)
+  }
+
+  expect machine.take_notes().size == 1
+  with Machine, Memory = edit machine {
+    expect driver.confirm().settled == 446
+    driver = Driver.load(setup)
+    _ = driver.recover()
+    expect driver.pay(446).settled == 446
+  }
+
+  paid = machine.take_notes()
+  expect paid.size == max_bundle and paid.sum(note => note.value) == 446
+}
