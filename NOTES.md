@@ -4,12 +4,26 @@
 - **How deep may a payout reach?** "What the stacked stores can reach" is read as a run of notes from the top of each store. The driver never moves a note aside to get at one beneath it.
 - **Is the reject box also a cash box?** It's read as not being one, so a good note that no store has room for is handed back.
 - **Should a restart finish a payout?** The customer may have left, so it doesn't. If the shutter had opened, the payout is reported as paid. Otherwise its notes are put back, and it's reported as not paid.
+- **What if an attendant takes only some of a store's notes, or pushes a jammed note on into one?** No sensor shows that, so the store's count is wrong until a pick disagrees with it or it runs empty. Payouts stay exact. Attendants have to empty a store or leave it alone, and take jammed notes out.
 
 ## Rules that must always hold
 1. I'm shown a payout only when its verified notes total exactly what was asked for.
-2. If I cancel a deposit, I get back the very notes that I put in.
+2. If I cancel a deposit, I get back the very notes that I put in. If a fault keeps one from me, the outcome says so.
 3. A gate never moves with a note across it.
 4. A note that the driver isn't sure of is never counted as paid, or credited.
 5. The counts are honest: each is exact or says that it isn't, and no money drops out of the books.
 6. Whenever the power fails, a restart clears the path and tells the kiosk what really happened.
 7. A payout that the tops of the stores can make isn't refused for want of change.
+
+## Other rules that a user would notice
+- The shutter is open whenever the machine is at rest. Notes that are left in the slot aren't taken back, and a payout is refused until they're gone.
+- A note may be 2 mm off in length, and a tenth off in thickness. One that slips under the head is measured again.
+- A pick, a measurement and a delivery are each tried three times. A store that won't feed is left out of that payout.
+- Up to four notes that stick together are counted exactly. A piece that can't be counted, or that a jam keeps from being measured, puts its whole store in doubt.
+- A store in doubt neither takes nor pays notes until an attendant has emptied it. Its value moves to `uncertain`, and stays there.
+- Stores are refilled by depositing notes. A note goes to the store with room that takes the fewest denominations.
+- A deposit stays open over a restart. Opening the cover, or losing track of a note, cancels it.
+- A confirmed deposit is credited in full, even if some of its notes then end in the reject box or a jam.
+- If doubtful notes leave the rest of a payout impossible, the gathered notes go back to the stores, and the kiosk may ask again. One that no store has room for goes to the reject box.
+- A full reject box refuses new notes and payouts, and stops a job that might need it. A cancel still works.
+- If a saved note's byte or both copies of the record are damaged, or the denominations or capacities have changed, the driver won't load. The machine has to be emptied and installed again, which restarts the job numbers.
