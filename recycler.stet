@@ -96,7 +96,7 @@ pub fn Driver.recover(edit self) -> Job fails journal.MemoryError | machine.Faul
   @job()
 }
 
-// The job that's under way, or else the last one.
+// The job that's under way, or else the last one. While a recovery is due, this may be out of date.
 pub fn Driver.job(self) -> Job { @mover.ledger.job }
 
 // Notes that a fault has left on the path or behind the shutter aren't listed until it's cleared.
@@ -156,7 +156,8 @@ pub fn Driver.cancel(edit self) -> Job fails Refusal | machine.Fault | machine.O
 // Whether the stores can make the amount, provided that no note turns out to be doubtful.
 pub fn Driver.can_pay(self, amount: Size) -> Bool { payout.is_possible(@mover, amount) }
 
-// Presents exactly the amount, or else presents nothing and fails.
+// Presents exactly the amount. After a `Refusal` nothing has been presented, but after any other
+// failure only `recover` can say, so don't pay again before asking it.
 pub fn Driver.pay(edit self, amount: Size) -> Job fails Refusal | machine.Fault | machine.Offline
     uses machine.Machine, machine.Memory {
   claim if succeeds { result.phase is :ended(:paid) and result.settled == amount }

@@ -315,6 +315,7 @@ pub fn Ledger.set_halted(edit self, is_halted: Bool) {
 // that's empty after an attendant's visit has been collected.
 pub fn Ledger.reconcile(edit self, senses: Senses, after_visit: Bool) {
   require @movement is :still | :flushing(_)
+  claim @job.amount == old @job.amount
 
   for holder in holders(@piles.size - 2) {
     if @is_booked(holder) {

@@ -43,7 +43,11 @@ pub fn Mover.recover(edit self) {
 
 // Takes the holder's top piece to wherever it belongs. Returns none if the holder won't feed.
 pub fn Mover.move_from(edit self, source: Holder) -> Route? {
+  claim if source is not :slot { @ledger.job.amount == old @ledger.job.amount }
+
   for _ in 0..transport.attempts {
+    invariant if source is not :slot { @ledger.job.amount == old @ledger.job.amount }
+
     @ledger.begin_pick(source)
     @save()
     Machine.pick(source)
@@ -68,6 +72,8 @@ fn Mover.finish_pick(edit self, source: Holder) -> Route? {
 }
 
 fn Mover.finish_delivery(edit self) {
+  claim @ledger.job.amount == old @ledger.job.amount
+
   if @ledger.movement is :carrying(transit) and not @carry(transit) {
     @ledger.lose_track()
     @save()
