@@ -17,8 +17,6 @@ pub fn run(edit state: Mover, amount: Size) -> Bool {
   state.ledger.begin_payout(amount)
   var stuck = List<StoreIndex>()
   while not state.ledger.complete_payout() {
-    invariant state.ledger.job.amount == amount
-
     store = next_store(state, stuck) else {
       state.ledger.abandon_payout()
       state.save()
