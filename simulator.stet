@@ -12,7 +12,8 @@ import ./machine {
 // A piece of paper, which needn't be money. The driver only learns its length and thickness.
 pub data Note { serial: Int, value: Size, length: u16, thickness: u16, is_taped: Bool = false }
 
-// What happens to one pick. A position is how far the note's front has gone, in millimeters.
+// Something that happens to a pick. A position is how far the note's front has gone, in
+// millimeters.
 pub type Mishap =
   | smooth
   | misfeed
@@ -45,8 +46,9 @@ pub type Simulator {
   sheets: List<Sheet> = [],
   // The position of the first sheet's front, past the entry sensor.
   front: Int = 0,
-  mishap: Mishap = :smooth,
-  script: Deque<Mishap> = Deque(),
+  // What's still to happen to the notes on the path, and then to each of the next picks.
+  mishaps: List<Mishap> = [],
+  script: Deque<List<Mishap>> = Deque(),
   open_gates: u32 = 0,
   stuck: List<Part> = [],
   pub readonly is_shutter_open: Bool = false,
@@ -94,8 +96,14 @@ pub fn Simulator.take_notes(edit self) -> List<Note> {
 
 // Sets what happens to each of the next picks. The ones after those go smoothly.
 pub fn Simulator.plan_mishaps(edit self, mishaps: [Mishap]) {
+  @plan_picks(mishaps.map(mishap => copy [mishap][..]))
+}
+
+// Does the same, with any number of mishaps for each pick. They happen to all of its notes, and go
+// by the first one's position. The notes of a second `extra` come behind those of the first.
+pub fn Simulator.plan_picks(edit self, picks: [List<Mishap>]) {
   @script = Deque()
-  for mishap in mishaps { @script.push_back(mishap) }
+  for mishaps in picks { @script.push_back(mishaps) }
 }
 
 pub fn Simulator.stick(edit self, part: Part) { @stuck.push_unique(part) }
@@ -117,7 +125,7 @@ pub fn Simulator.clear_path(edit self) -> List<Note> {
   require @cover is :open
 
   @stuck.clear()
-  @mishap = :smooth
+  @mishaps.clear()
   replace(edit @sheets, []).map(sheet => sheet.note)
 }
 
@@ -151,20 +159,14 @@ pub Simulator is Machine {
     if not @sheets.is_empty() { panic("a note was picked with another on the path") }
     if source is :slot and @is_shutter_open { panic("the slot fed with its shutter open") }
 
-    @mishap = @script.pop_front() else :smooth
+    @mishaps = @script.pop_front() else []
     @front = 1
-    (count, lag) = match @mishap {
-      :misfeed => (0, 0)
-      :extra(more, behind) => (Int(more) + 1, Int(behind))
-      :smooth | :scuff | :slip(_, _) | :snag(_) | :jam(_) | :overshoot => (1, 0)
-    }
-
     edit stack = @stacks[source.index()]
-    for i in 0..count {
+    for lag in lags(@mishaps) {
       note = stack.last() else break
       if note.length <= sensor_pitch { break }
-      is_taped = note.is_taped or @mishap is :scuff
-      @sheets.push(Sheet { note: Note { ..note, is_taped }, lag: i * lag })
+      is_taped = note.is_taped or @mishaps.has(:scuff)
+      @sheets.push(Sheet { note: Note { ..note, is_taped }, lag })
       _ = stack.pop()
     }
   }
@@ -216,20 +218,37 @@ fn Simulator.draw_power(edit self) {
   @operations += 1
 }
 
+// How far behind the first note's front each note of a pick comes.
+fn lags(mishaps: [Mishap]) -> List<Int> {
+  if mishaps.has(:misfeed) { return [] }
+
+  var all: List<Int> = [0]
+  for mishap in mishaps {
+    :extra(more, behind) = mishap else continue
+    for _ in 0..more { all.push(all[all.size - 1] + behind) }
+  }
+
+  all
+}
+
 // Whether this step of the belt takes the notes with it.
 fn Simulator.grips(edit self, direction: Direction) -> Bool {
-  match @mishap {
-    :jam(at) if at == @front => false
-    :snag(at) if at == @front => {
-      if direction is :back { @mishap = :smooth }
-      direction is :back
+  for edit mishap in @mishaps {
+    match mishap {
+      :jam(at) if at == @front => return false
+      :snag(at) if at == @front => {
+        if direction is :forward { return false }
+        mishap = :smooth
+      }
+      :slip(at, steps) if at == @front and steps > 0 => {
+        mishap = :slip(at, steps - 1)
+        return false
+      }
+      else => {}
     }
-    :slip(at, steps) if at == @front and steps > 0 => {
-      @mishap = :slip(at, steps - 1)
-      false
-    }
-    else => true
   }
+
+  true
 }
 
 fn Simulator.move_sheets(edit self, direction: Direction) {
@@ -244,7 +263,7 @@ fn Simulator.move_sheets(edit self, direction: Direction) {
     sensor = front / sensor_pitch
     if direction is :forward and front % sensor_pitch == 1 and sheet.turned_at is none {
       gate = sensor - first_gate_sensor
-      is_turned = gate >= 0 and ((@open_gates >> gate) & 1) == 1 and @mishap is not :overshoot
+      is_turned = gate >= 0 and ((@open_gates >> gate) & 1) == 1 and not @mishaps.has(:overshoot)
       if is_turned or sensor == box_sensor { sheet.turned_at = sensor }
     }
 

@@ -54,6 +54,36 @@ test "reversing frees a snag, but not a jam" {
   }
 }
 
+test "a double can slip, snag and then jam" {
+  var machine = loaded()
+  machine.plan_picks([[:extra(1, 10), :slip(50, 7), :snag(150), :jam(250)]])
+  with Machine = edit machine {
+    Machine.pick(:slot)
+    expect run_belt(116).thickness == 100
+    expect run_belt(1).thickness == 200
+    expect run_belt(500).path == 0b010
+    _ = Machine.step(:back)
+    expect run_belt(500).path == 0b100
+  }
+
+  expect machine.notes_on_path().size == 2
+}
+
+test "a double can overshoot" {
+  var machine = loaded()
+  machine.plan_picks([[:extra(1, 10), :overshoot]])
+  with Machine = edit machine {
+    Machine.set_gate(:drum, true)
+    Machine.pick(:slot)
+    _ = run_belt(1300)
+  }
+
+  expect machine.reject_box.size == 2
+}
+
+expect lags([:extra(2, 10), :scuff, :extra(1, 300)]) == [0, 10, 20, 320]
+expect lags([:extra(1, 10), :misfeed]) == []
+
 test "a power cut can tear a write" {
   var machine = loaded()
   machine.cut_power_after(1)
