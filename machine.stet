@@ -13,6 +13,9 @@ pub module
 // longer than this, so whatever is on the path covers a sensor.
 pub const sensor_pitch = 100
 
+// The longest gap between two notes that come with one pick, in millimeters.
+pub const max_pick_gap = 400
+
 pub const head_sensor = 1
 pub const first_gate_sensor = 6
 
@@ -93,7 +96,7 @@ pub port Machine {
   step(direction: Direction) -> Senses fails Offline
 
   // Pushes the holder's top note up to the entry sensor. It may bring none, or several, with gaps
-  // of at most 400 mm.
+  // of at most `max_pick_gap`.
   pick(source: Holder) fails Offline
   set_gate(holder: Holder, is_open: Bool) fails Offline
   set_shutter(is_open: Bool) fails Offline

@@ -9,8 +9,8 @@ pub data Tally { notes: Size = 0, value: Size = 0 }
 // until its holder is seen to be empty.
 pub data Pile { notes: List<Denomination> = [], is_counted: Bool = true }
 
-// What a piece on the path is, as far as the books go. `doubtful` notes were counted but not
-// verified.
+// What a piece on the path is, as far as the books go. A `verified` note is known to have come
+// alone. `doubtful` notes were counted but not verified.
 pub type Cargo = verified(Denomination) | doubtful(Tally) | unknown
 
 // `is_halted` says that the belt stopped with the piece still on the path, and hasn't run since.

@@ -2,9 +2,9 @@
 // short of the first gate to be measured, so the gates are set while nothing is near them.
 import ../machine {
   Destination, Direction, Fault, Holder, Machine, Senses, first_gate_sensor, head_sensor, holders,
-  sensor_pitch,
+  max_pick_gap, sensor_pitch,
 }
-import ../setup { Setup, slip_tolerance }
+import ../setup { Setup, length_tolerance, max_length, slip_tolerance }
 import ./gauge { Profile }
 
 // An edge of a moving note reaches a sensor at least once in each pitch.
@@ -20,7 +20,15 @@ const entry_bit: u32 = 1
 const head_bit: u32 = 1 << head_sensor
 const stop_bit: u32 = 1 << (first_gate_sensor - 1)
 
+// Once a note has left this sensor, whatever came with it has reached the entry sensor.
+const lookout_sensor = max_pick_gap.ceil_div(sensor_pitch)
+
+// Even the longest note is still short of the first gate there.
+expect lookout_sensor * sensor_pitch + max_length + length_tolerance
+  < first_gate_sensor * sensor_pitch
+
 // `unreadable` is something that's too long, has gaps in it, or slips each time that it's measured.
+// So is a note that another follows.
 pub type Reading = measured(Profile) | unreadable
 
 // What a delivery expects to see on the path.
@@ -62,12 +70,20 @@ fn back_off() {
 // Measures the piece that was picked, wherever it has got to, and stops it short of the gates.
 // Returns none if the pick brought nothing.
 pub fn measure(setup: Setup) -> Reading? {
+  // The books take a note that can be identified to be all that was picked.
+  claim if succeeds and result is some(:measured(profile)) and profile.identify(setup) is not none {
+    last is_alone returned true
+  }
+
   var has_stalled = false
   for _ in 0..attempts {
     rewind()
     match scan(setup) {
       :nothing => return none
-      :done(reading) => return reading
+      :done(reading) => {
+        is_note = reading is :measured(profile) and profile.identify(setup) is not none
+        return if is_note and not is_alone() { :unreadable } else { reading }
+      }
       :slipped => has_stalled = false
       :stalled => {
         has_stalled = true
@@ -130,6 +146,22 @@ fn scan(setup: Setup) -> Scan {
   }
 
   if front.next == entry_bit { :nothing } else { :stalled }
+}
+
+// Runs a measured note on past the lookout sensor, and says whether nothing came after it.
+fn is_alone() -> Bool {
+  for _ in 0..attempts {
+    var run = Run.start()
+    while not run.is_stalled() {
+      if run.path == 0 or (run.path & entry_bit) != 0 { return false }
+      if run.path.trailing_zeros() > lookout_sensor { return true }
+      _ = run.step(:forward)
+    }
+
+    back_off()
+  }
+
+  fail jam()
 }
 
 // Sets the gates, and runs the belt until the path is clear. Returns false as soon as the sensors

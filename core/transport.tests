@@ -1,4 +1,5 @@
-import ../simulator { Mishap, Simulator }
+import ../setup { Denomination }
+import ../simulator { Mishap, Note, Simulator }
 import ./samples { five, small_machine }
 
 // Returns a machine that has just picked from a slot with three fives in it.
@@ -29,13 +30,31 @@ test "a piece is measured from end to end, unless it has a gap or is too long" {
   expect measured_length(:extra(1, each(121, 170, 219))) is none
 }
 
+test "a note isn't measured if another follows it, at any distance that a feeder allows" {
+  expect measured_length(:extra(1, u16(120 + each(1..=max_pick_gap)))) is none
+}
+
+test "the longest note stops short of the gates" {
+  longest = Denomination { value: 1, length: max_length }
+  setup = Setup([longest], 100, [], 1)
+  var machine = Simulator(setup, 0)
+  with Machine = edit machine { Machine.set_shutter(true) }
+  machine.insert(Note { ..machine.print(longest), length: u16(max_length + length_tolerance) })
+  with Machine = edit machine {
+    Machine.set_shutter(false)
+    Machine.pick(:slot)
+    expect measure(setup) is some(:measured(_))
+    expect Machine.sense().path == stop_bit
+  }
+}
+
 test "a pick that brings nothing isn't a jam" with Machine = picked(:misfeed) {
   expect measure(small_machine()) is none
 }
 
 // A slip of 8 mm would make a five look like a ten.
 test "a slip or a snag doesn't change the length, wherever it happens" {
-  at = u16(each(1..230))
+  at = u16(each(1..530))
   expect measured_length(:slip(at, 8)) == 120
   expect measured_length(:snag(at)) == 120
 }
@@ -60,9 +79,9 @@ test "a jam is reported with its place" {
 }
 
 test "a follower or an overshoot is noticed, and can then be run out" {
-  var machine = picked(each(Mishap.extra(1, 221), :extra(1, 520), :overshoot))
+  var machine = picked(each(Mishap.extra(1, 221), :extra(1, 520), :extra(1, 600), :overshoot))
   with Machine = edit machine {
-    _ = measure(small_machine())
+    _ = scan(small_machine())
     expect not deliver(small_machine(), :holder(:slot), :one_piece)
     expect deliver(small_machine(), :holder(:slot), :anything)
   }

@@ -96,7 +96,7 @@ fn main() {
   kiosk.pay(15)
 
   Console.print("Ed's refund jams.")
-  kiosk.machine.plan_mishaps([:jam(450)])
+  kiosk.machine.plan_mishaps([:jam(550)])
   kiosk.pay(5)
 
   counts = kiosk.driver.counts()

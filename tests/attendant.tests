@@ -41,11 +41,14 @@ test "a jam in a deposit returns the rest of it, and reports what's owed" {
   var rig = Rig()
   notes = rig.offer([five, ten])
   _ = rig.insert(twenty)
-  rig.machine.plan_mishaps([:jam(500)])
-  expect rig.accept() fails Fault.jammed(4)
+
+  // The twenty joins the deposit at 537 mm, where it's known that nothing follows it.
+  (at, sensor, amount) = each((u16(500), 4, 15), (536, 5, 15), (537, 5, 35), (750, 7, 35))
+  rig.machine.plan_mishaps([:jam(at)])
+  expect rig.accept() fails Fault.jammed(found) and found == sensor
   _ = rig.clear_jam()
   expect rig.recover()
-    == Job { number: 1, phase: :ended(:returned), amount: 35, settled: 15, has_lost_track: true }
+    == Job { number: 1, phase: :ended(:returned), amount, settled: 15, has_lost_track: true }
   expect serials(rig.machine.take_notes()) == serials(notes)
   rig.expect_honest()
 }

@@ -57,10 +57,22 @@ test "a double is handed back, and its notes can be offered again" {
   rig.expect_exact()
 }
 
+test "a note that another follows is handed back with it, and the deposit goes on" {
+  var rig = Rig()
+  _ = rig.offer([ten])
+  notes = [rig.insert(five), rig.insert(five)]
+  rig.machine.plan_mishaps([:extra(1, each(300, 520))])
+  expect rig.accept() == :handed_back(:unrecognized)
+  expect serials(rig.machine.take_notes()) == serials(notes)
+  expect rig.confirm() == Job { number: 1, phase: :ended(:credited), amount: 10, settled: 10 }
+  rig.expect_exact()
+}
+
+// This one comes later than a feeder should ever let it.
 test "if an unmeasured note follows one onto the drum, the whole deposit is returned" {
   var rig = Rig()
   notes = rig.offer([ten]) + [rig.insert(five), rig.insert(five)]
-  rig.machine.plan_mishaps([:extra(1, 300)])
+  rig.machine.plan_mishaps([:extra(1, 600)])
   expect rig.accept() == :deposit_returned
   expect rig.driver.job().has_lost_track
   expect serials(rig.machine.take_notes()) == serials(notes)

@@ -73,7 +73,7 @@ test "a store that gives up notes that can't be counted isn't used again" {
 
 test "nothing is presented if a note overshoots the slot, or another follows it in" {
   var rig = stocked([ten, ten, ten])
-  rig.machine.plan_mishaps([each(Mishap.overshoot, :extra(1, 300))])
+  rig.machine.plan_mishaps([each(Mishap.overshoot, :extra(1, 300), :extra(1, 600))])
   expect rig.pay(10) fails Refusal.no_change
   expect rig.machine.take_notes().is_empty()
   rig.expect_honest()

@@ -1,0 +1,71 @@
+// A follower is a note that comes with a pick, but so far behind the first that no sensor shows it
+// when the first leaves the head. Whatever else happens, its store mustn't be counted as holding
+// it.
+import ../core/samples { five, ten }
+import ../machine { Fault, Offline }
+import ./rig { Rig, stocked }
+
+// The first store has a five, the second four tens, and the mixed one a fifth ten.
+fn five_tens() -> Rig { stocked([five, ten, ten, ten, ten, ten]) }
+
+test "a follower isn't missed when the slot's gate is stuck" {
+  var rig = five_tens()
+  rig.machine.plan_mishaps([:extra(1, each(229, 300, 528))])
+  rig.machine.stick(:gate(:slot))
+  _ = rig.pay(10) catch _ {}
+  _ = rig.clear_jam()
+  expect rig.recover().phase == :ended(:not_paid)
+  rig.expect_honest()
+}
+
+test "a follower isn't missed when the first note jams, wherever that is" {
+  start = five_tens()
+  lag = each(u16(229), 300, 528)
+  for at in 1..=720 by 7 {
+    var trial = start.duplicate()
+    trial.machine.plan_picks([[:extra(1, lag), :jam(u16(at))]])
+    expect trial.pay(10) fails Fault.jammed(_)
+    expect trial.clear_jam().size == 2
+    _ = trial.recover()
+    trial.expect_honest()
+  }
+}
+
+test "a follower isn't missed when the cover is opened during a power cut" {
+  set_time_limit(120s)
+  var start = five_tens()
+  start.machine.plan_mishaps([:extra(1, each(300, 528))])
+  is_path_cleared = each(true, false)
+  for cut in 0..=700 {
+    var trial = start.duplicate()
+    trial.machine.cut_power_after(cut)
+    expect trial.pay(10) fails Offline {}
+    trial.machine.open_cover()
+    if is_path_cleared { _ = trial.machine.clear_path() }
+    trial.machine.close_cover()
+    trial.reboot()
+    _ = trial.recover()
+    trial.expect_honest()
+    expect trial.machine.take_notes().is_empty()
+  }
+}
+
+test "a follower goes to the reject box, and another store makes the payout" {
+  var rig = stocked([five, five, ten, ten, ten])
+  rig.machine.plan_mishaps([:extra(1, 300)])
+  expect rig.pay(10).settled == 10
+  expect rig.machine.take_notes().map(note => note.value) == [5, 5]
+  expect rig.machine.reject_box.size == 2
+  rig.expect_honest()
+}
+
+test "a stuck gate costs no store its count if the note came alone" {
+  var rig = five_tens()
+  rig.machine.stick(:gate(:slot))
+  expect rig.pay(10) fails Fault.gate_stuck(:slot)
+  _ = rig.clear_jam()
+  _ = rig.recover()
+  expect rig.driver.counts().stores.all(pile => pile.is_counted)
+  expect rig.driver.counts().totals.uncertain == 10
+  rig.expect_honest()
+}
