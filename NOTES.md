@@ -20,7 +20,7 @@
 - A note may be 2 mm off in length, and a tenth off in thickness. One that slips under the head is measured again.
 - Measuring a note includes running it 400 mm on, to see that no other follows it. If one does, both are handed back, or go to the reject box. A customer's note that jams before then isn't in the job's amount, and the job says that it has lost track.
 - A pick, a measurement and a delivery are each tried three times. A store that won't feed is left out of that payout.
-- Up to four notes that stick together are counted exactly. A piece that can't be counted, or that a jam keeps from being measured, puts its whole store in doubt.
+- Up to four notes that stick together are counted exactly. A piece that can't be counted, or that a jam keeps from being measured, puts its whole store in doubt. So does a doubtful one that's on the path when the cover is opened.
 - A store in doubt neither takes nor pays notes until an attendant has emptied it. Its value moves to `uncertain`, and stays there.
 - Stores are refilled by depositing notes. A note goes to the store with room that takes the fewest denominations.
 - A deposit stays open over a restart. Opening the cover, or losing track of a note, cancels it.

@@ -280,7 +280,10 @@ pub fn Ledger.resume(edit self, senses: Senses) {
 // Records that something may have been taken from the path, or left on it.
 fn Ledger.disturb(edit self, is_path_clear: Bool) {
   if is_path_clear and @movement is :still { return }
-  is_taken = is_path_clear and @movement is :carrying(transit) and transit.is_halted
+
+  // Of several notes, some may have arrived before the belt halted.
+  is_taken =
+    is_path_clear and @movement is :carrying(Transit { cargo: :verified(_), is_halted: true, .. })
   @give_up_on_path()
   if is_taken { @movement = :still }
 }
@@ -297,6 +300,9 @@ fn Ledger.give_up_on_path(edit self) {
     :carrying(transit) => {
       @totals.uncertain += transit.cargo.tally().value
       @movement = :flushing(transit.destination)
+
+      // Nobody has looked behind any other piece, so more may have left the source with it.
+      if transit.cargo is not :verified(_) { @lose_count(transit.source) }
     }
     :flushing(_) => {}
   }
