@@ -3,6 +3,7 @@
 ## Open questions about the spec
 - **How deep may a payout reach?** "What the stacked stores can reach" is read as a run of notes from the top of each store. The driver never moves a note aside to get at one beneath it.
 - **Is the reject box also a cash box?** It's read as not being one, so a good note that no store has room for is handed back.
+- **How many notes does the slot hold?** No sensor counts them, and a cancel has to work even if a note that was handed back is still there. So it's taken to hold a whole bundle on top of what a customer can lay in it.
 - **Should a restart finish a payout?** The customer may have left, so it doesn't. If the shutter had opened, the payout is reported as paid. Otherwise its notes are put back, and it's reported as not paid.
 - **What if an attendant takes only some of a store's notes, or pushes a jammed note on into one?** No sensor shows that, so the store's count is wrong until a pick disagrees with it or it runs empty. Payouts stay exact. Attendants have to empty a store or leave it alone, and take jammed notes out.
 
@@ -14,6 +15,7 @@
 5. The counts are honest: each is exact or says that it isn't, and no money drops out of the books.
 6. Whenever the power fails, a restart clears the path and tells the kiosk what really happened.
 7. A payout that the tops of the stores can make isn't refused for want of change.
+8. No store is filled past its capacity, and the drum never holds more than a bundle.
 
 ## Other rules that a user would notice
 - The shutter is open whenever the machine is at rest. Notes that are left in the slot aren't taken back, and a payout is refused until they're gone.

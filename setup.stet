@@ -59,7 +59,8 @@ pub type Setup {
   pub readonly denominations: List<Denomination>,
   pub readonly thickness: Thickness,
   pub readonly stores: List<Store>,
-  // The most notes in one deposit or payout. The drum and the slot each have to hold this many.
+  // The most notes in one deposit or payout. The drum has to hold this many, and so does the slot,
+  // on top of any that a customer has left in it.
   pub readonly bundle: Bundle,
 } where stores.size <= max_stores
 

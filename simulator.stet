@@ -6,7 +6,7 @@ pub module
 import ./setup { Denomination, Setup }
 import ./machine {
   Cover, Direction, Holder, Machine, Memory, Offline, Senses, first_gate_sensor, head_sensor,
-  sensor_pitch,
+  holders, sensor_pitch,
 }
 
 // A piece of paper, which needn't be money. The driver only learns its length and thickness.
@@ -42,7 +42,10 @@ pub type Simulator {
   setup: Setup,
   box_capacity: Size,
   stacks: List<List<Note>>,
+  // How many notes the slot held when the shutter last closed.
+  left_in_slot: Size = 0,
   pub readonly reject_box: List<Note> = [],
+  was_box_full_at_pick: Bool = false,
   sheets: List<Sheet> = [],
   // The position of the first sheet's front, past the entry sensor.
   front: Int = 0,
@@ -138,6 +141,7 @@ pub fn Simulator.empty(edit self, holder: Holder) -> List<Note> {
 pub fn Simulator.empty_box(edit self) -> List<Note> {
   require @cover is :open
 
+  @was_box_full_at_pick = false
   replace(edit @reject_box, [])
 }
 
@@ -161,6 +165,7 @@ pub Simulator is Machine {
 
     @mishaps = @script.pop_front() else []
     @front = 1
+    @was_box_full_at_pick = @is_box_full()
     edit stack = @stacks[source.index()]
     for lag in lags(@mishaps) {
       note = stack.last() else break
@@ -185,6 +190,7 @@ pub Simulator is Machine {
   fn set_shutter(edit self, is_open: Bool) {
     @draw_power()
     if is_open and not @sheets.is_empty() { panic("the shutter opened with a note on the path") }
+    if @is_shutter_open { @left_in_slot = @notes_in(:slot).size }
     if not @stuck.has(:shutter) { @is_shutter_open = is_open }
   }
 
@@ -276,10 +282,24 @@ fn Simulator.move_sheets(edit self, direction: Direction) {
 }
 
 fn Simulator.land(edit self, note: Note, gate: Int) {
-  if gate == @stacks.size { return @reject_box.push(note) }
-  if gate == Holder.slot.index() and @is_shutter_open { panic("a note ran into an open slot") }
+  holder = holders(@setup.stores.size).get(gate) else return @land_in_box(note)
+  if holder is :slot and @is_shutter_open { panic("a note ran into an open slot") }
+
+  capacity = @setup.capacity(holder) + if holder is :slot { @left_in_slot } else { 0 }
+  if @stacks[gate].size >= capacity { panic("a note ran into a full holder") }
   @stacks[gate].push(note)
 }
+
+// A note that overshoots isn't the driver's doing.
+fn Simulator.land_in_box(edit self, note: Note) {
+  if @was_box_full_at_pick and not @mishaps.has(:overshoot) {
+    panic("a note was sent to a full reject box")
+  }
+
+  @reject_box.push(note)
+}
+
+fn Simulator.is_box_full(self) -> Bool { @reject_box.size >= @box_capacity }
 
 fn Sheet.covers(self, sensor: Int, first_front: Int) -> Bool {
   front = first_front - @lag
@@ -308,7 +328,7 @@ fn Simulator.senses(self) -> Senses {
     open_gates: @open_gates,
     occupied,
     is_box_empty: @reject_box.is_empty(),
-    is_box_full: @reject_box.size >= @box_capacity,
+    is_box_full: @is_box_full(),
     is_shutter_open: @is_shutter_open,
     cover: @cover,
   }

@@ -1,3 +1,5 @@
+import sim
+import tasks
 import ./core/samples { five, small_machine }
 
 // Returns a machine whose slot has two fives, behind a closed shutter.
@@ -93,4 +95,27 @@ test "a power cut can tear a write" {
   }
 
   expect machine.memory[..5] == [1, 2, 252, 251, 255]
+}
+
+// Returns a machine that has sent the slot's notes to the first store, which has four places.
+fn stored(count: Size) -> Simulator {
+  var machine = Simulator(small_machine(), 0)
+  machine.is_shutter_open = true
+  for _ in 0..count { machine.insert(machine.print(five)) }
+  with Machine = edit machine {
+    Machine.set_shutter(false)
+    Machine.set_gate(:store(0), true)
+    for _ in 0..count {
+      Machine.pick(:slot)
+      _ = run_belt(1000)
+    }
+  }
+
+  machine
+}
+
+test "a store takes no more than its capacity" {
+  expect stored(4).notes_in(:store(0)).size == 4
+  sim.allow_panics(1)
+  expect tasks.isolated(() => stored(5).operations) fails tasks.StopReport { .. }
 }
