@@ -36,8 +36,6 @@ pub type Part = gate(Holder) | shutter
 // A note on the path. `turned_at` is the sensor of the gate that it has gone into.
 type Sheet { note: Note, lag: Int, turned_at: Int? = none }
 
-const tape_thickness = 50
-
 pub type Simulator {
   setup: Setup,
   box_capacity: Size,
@@ -308,6 +306,7 @@ fn Sheet.covers(self, sensor: Int, first_front: Int) -> Bool {
 }
 
 fn Simulator.senses(self) -> Senses {
+  tape_thickness = @setup.thickness / 2
   var path: u32 = 0, thickness = 0, occupied: u32 = 0
   for sheet in @sheets {
     front = @front - sheet.lag

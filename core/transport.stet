@@ -76,9 +76,9 @@ pub fn measure(setup: Setup) -> Reading? {
   }
 
   var has_stalled = false
-  for _ in 0..attempts {
+  for attempt in 1..=attempts {
     rewind()
-    match scan(setup) {
+    match scan(setup, is_last_attempt: attempt == attempts) {
       :nothing => return none
       :done(reading) => {
         is_note = reading is :measured(profile) and profile.identify(setup) is not none
@@ -118,7 +118,7 @@ fn Edge.pass(edit self, step: Int) -> Int {
 
 // A piece that slips under the head looks longer than it is, and could pass for another note. So
 // both of its ends are timed from sensor to sensor, which covers every step of the measurement.
-fn scan(setup: Setup) -> Scan {
+fn scan(setup: Setup, is_last_attempt: Bool) -> Scan {
   var run = Run.start(), profile = Profile {}, slip = 0
   var front = Edge { next: if run.path == 0 { entry_bit } else { head_bit } }
   var back = Edge { next: entry_bit }
@@ -140,7 +140,10 @@ fn scan(setup: Setup) -> Scan {
       if left != back.next { return :done(:unreadable) }
       error = back.pass(run.steps)
       if left == head_bit {
-        return if slip + error > slip_tolerance { :slipped } else { :done(:measured(profile)) }
+        // Even a slip that's tolerated can make a good note look too long.
+        is_tolerant = is_last_attempt or profile.identify(setup) is not none
+        limit = if is_tolerant { slip_tolerance } else { 0 }
+        return if slip + error > limit { :slipped } else { :done(:measured(profile)) }
       }
     }
   }

@@ -1,6 +1,6 @@
 import ../core/samples { fifty, five, ten, twenty }
 import ../recycler { Job, Refusal }
-import ../simulator { Mishap }
+import ../simulator { Mishap, Note }
 import ./rig { Rig, serials, stocked, value_of }
 
 test "change is made of the notes that were deposited" {
@@ -42,6 +42,16 @@ test "doubtful notes go to the reject box, and others take their place" {
   expect rig.pay(10).settled == 10
   expect rig.machine.take_notes().map(note => note.value) == [5, 5]
   expect rig.driver.counts().rejects.tally.value == 20
+  rig.expect_exact()
+}
+
+test "a long note that slips by a millimeter is still paid" {
+  var rig = Rig()
+  rig.machine.insert(Note { ..rig.machine.print(ten), length: 130 })
+  _ = rig.accept()
+  _ = rig.confirm()
+  rig.machine.plan_mishaps([:slip(each(110, 150, 220), 1)])
+  expect rig.pay(10).settled == 10
   rig.expect_exact()
 }
 

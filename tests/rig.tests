@@ -2,16 +2,15 @@
 import ../core/samples { small_machine }
 import ../machine { Holder, Machine, Memory }
 import ../recycler { Driver, Intake, Job, Pile }
-import ../setup { Denomination }
+import ../setup { Denomination, Setup }
 import ../simulator { Note, Simulator }
 
-pub unique type Rig { pub machine: Simulator, pub driver: Driver }
+pub unique type Rig { pub setup: Setup, pub machine: Simulator, pub driver: Driver }
 
-pub fn Rig.new(box_capacity: Size = 100) -> Rig {
-  setup = small_machine()
+pub fn Rig.new(box_capacity: Size = 100, setup: Setup = small_machine()) -> Rig {
   var machine = Simulator(setup, recycler.memory_size(setup), box_capacity)
   driver = with Machine, Memory = edit machine { Driver.install(setup) }
-  Rig { machine, driver }
+  Rig { setup, machine, driver }
 }
 
 // Returns a rig whose stores have been filled by depositing the notes one by one.
@@ -48,15 +47,15 @@ pub fn Rig.recover(edit self) -> Job {
 // Brings the power back, with a driver that knows only what was saved.
 pub fn Rig.reboot(edit self) {
   @machine.restore_power()
-  @driver = with Memory = edit @machine { Driver.load(small_machine()) }
+  @driver = with Memory = edit @machine { Driver.load(@setup) }
 }
 
 // Returns another machine in the same state, with a driver of its own.
 pub fn Rig.duplicate(self) -> Rig {
   var machine = @machine
-  var driver = with Memory = edit machine { Driver.load(small_machine()) }
+  var driver = with Memory = edit machine { Driver.load(@setup) }
   with Machine, Memory = edit machine { _ = driver.recover() }
-  Rig { machine, driver }
+  Rig { setup: @setup, machine, driver }
 }
 
 // An attendant clears the path, and keeps what was on it.

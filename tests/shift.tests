@@ -1,38 +1,60 @@
 // Runs long random shifts in which everything goes wrong at once. The test plays the kiosk, the
 // customers and the attendant, and judges the driver by the notes that really changed hands.
 import random { Rng }
-import ../core/samples { fifty, five, ten, twenty }
-import ../machine { Fault, Holder, Offline, holders }
+import ../core/samples { random_machine, small_machine }
+import ../machine { Fault, Holder, Offline, holders, max_pick_gap }
 import ../recycler { Refusal }
-import ../simulator { Mishap, Note }
+import ../setup { length_tolerance }
+import ../simulator { Mishap, Note, Part }
 import ./rig { Rig, serials, value_of }
 
 unique type Shift {
   rig: Rig,
   rng: Rng,
+  // In a calm shift nothing goes wrong but short slips, snags and power cuts.
+  is_calm: Bool = false,
   // The number of the last job whose outcome the kiosk has acted on.
   last_job: Int = 0,
   // What the present customer has put in and not had back, and what else they've been given.
   given: List<Note> = [],
   received: List<Note> = [],
   paid: Int = 0,
+  // The value of all that customers have had back, and that attendants have emptied out.
+  returned: Int = 0,
+  collected: Int = 0,
+}
+
+fn Shift.position(edit self) -> u16 {
+  path_length = 1100 + 100 * @rig.setup.stores.size
+  u16(@rng.between(1, if @rng.below(2) == 0 { 600 } else { path_length }))
 }
 
 fn Shift.mishap(edit self) -> Mishap {
-  at = u16(@rng.between(1, 1200))
-  match @rng.below(30) {
+  shortest = @rig.setup.denominations.map(note => Int(note.length)).min() else 0
+  longest_lag = shortest - length_tolerance + max_pick_gap
+  at = @position()
+  match @rng.below(10) {
     0 => :misfeed
     1 => :extra(u8(@rng.between(1, 5)), u16(@rng.below(130)))
-    2 => :extra(1, u16(@rng.below(130)))
-    3 => :extra(u8(@rng.between(1, 2)), u16(@rng.below(520)))
+    2 => :extra(1, u16(@rng.below(200)))
+    3 => :extra(u8(@rng.between(1, 2)), u16(@rng.between(0, longest_lag)))
     4 => :scuff
     5 => :slip(at % 300, u16(@rng.below(12)))
     6 => :slip(at, u16(@rng.below(600)))
     7 => :snag(at)
     8 => :jam(at)
-    9 => :overshoot
-    else => :smooth
+    else => :overshoot
   }
+}
+
+// Returns what happens to one pick.
+fn Shift.mishaps(edit self) -> List<Mishap> {
+  if @rng.below(3) > 0 { return [] }
+  if @is_calm {
+    return [:slip(@position(), u16(@rng.below(12))), :snag(@position())]
+  }
+
+  List.filled_by(@rng.choice([1, 1, 2, 2, 3, 4]) else 1, _ => @mishap())
 }
 
 fn Shift.maybe_cut_power(edit self) {
@@ -44,10 +66,14 @@ fn Shift.maybe_cut_power(edit self) {
 
 fn Shift.insert_notes(edit self) {
   for _ in 0..@rng.between(1, 3) {
-    var note = @rig.machine.print([five, five, ten, ten, twenty, fifty][@rng.below(6)])
+    var note = @rig.machine.print(@rng.choice(@rig.setup.denominations) else panic("it has some"))
+    paper = @rig.setup.thickness
     note.length = u16(Int(note.length) + @rng.between(-2, 2))
-    note.thickness = u16(@rng.between(90, 110))
-    if @rng.below(10) == 0 { note = Note { ..note, value: 0, thickness: 70 } }
+    note.thickness = u16(paper + @rng.between(-paper / 10, paper / 10))
+    if @rng.below(10) == 0 {
+      note = Note { ..note, value: 0, thickness: u16(paper * 7 / 10) }
+    }
+
     @rig.machine.insert(note)
     @given.push(note)
   }
@@ -56,7 +82,7 @@ fn Shift.insert_notes(edit self) {
 fn Shift.take_notes(edit self) {
   for note in @rig.machine.take_notes() {
     if @given.find_where(own => own.serial == note.serial) is some(at) {
-      _ = @given.remove(at)
+      @returned += @given.remove(at).value
     } else {
       @received.push(note)
     }
@@ -76,14 +102,27 @@ fn can_make(stacks: [List<Note>], amount: Int, limit: Int) -> Bool {
 }
 
 fn Shift.pay(edit self) {
-  amount = 5 * @rng.between(1, 12)
   var stacks = List<List<Note>>()
   for i, pile in @rig.driver.counts().stores {
     if pile.is_counted { stacks.push(copy @rig.machine.notes_in(:store(i))) }
   }
 
-  expect @rig.driver.can_pay(amount) == can_make(stacks, amount, 5)
-  job = @rig.pay(amount)
+  // Half of the amounts are what some top notes are worth, and the rest are any notes' worth.
+  values = @rig.setup.denominations.map(note => Int(note.value))
+  var amount = 0
+  if @rng.below(2) == 0 {
+    for stack in stacks { amount += value_of(stack.last_items(@rng.below(3))) }
+  } else {
+    for _ in 0..@rng.between(1, 4) { amount += @rng.choice(values) else 0 }
+  }
+
+  is_possible = can_make(stacks, amount, @rig.setup.bundle)
+  expect @rig.driver.can_pay(amount) == is_possible
+  job = @rig.pay(amount) catch Refusal(:no_change) {
+    expect not (@is_calm and is_possible)
+    return
+  }
+
   expect job.phase == :ended(:paid) and job.amount == amount
 }
 
@@ -104,10 +143,12 @@ fn Shift.act(edit self) {
 fn Shift.visit(edit self) {
   @rig.machine.open_cover()
   if @rng.below(4) > 0 { _ = @rig.machine.clear_path() }
-  if @rng.below(2) == 0 { _ = @rig.machine.empty_box() }
-  for store in 0..3 {
-    is_in_doubt = not @rig.driver.counts().stores[store].is_counted
-    if is_in_doubt or @rng.below(8) == 0 { _ = @rig.machine.empty(:store(store)) }
+  if @rng.below(2) == 0 { @collected += value_of(@rig.machine.empty_box()) }
+  if @rng.below(20) == 0 { _ = @rig.machine.empty(:drum) }
+  for store, pile in @rig.driver.counts().stores {
+    if not pile.is_counted or @rng.below(8) == 0 {
+      @collected += value_of(@rig.machine.empty(:store(store)))
+    }
   }
 
   @rig.machine.close_cover()
@@ -118,9 +159,13 @@ fn Shift.recover(edit self) {
     @take_notes()
     if @rng.below(2) == 0 { @rig.reboot() }
     @maybe_cut_power()
-    if @rng.below(10) == 0 { @visit() }
+    if not @is_calm and @rng.below(10) == 0 { @visit() }
     _ = @rig.recover() catch failure {
-      if failure is Fault(_) { @visit() }
+      if failure is Fault(_) {
+        expect not @is_calm
+        @visit()
+      }
+
       continue
     }
 
@@ -132,8 +177,9 @@ fn Shift.recover(edit self) {
 
 fn Shift.judge(edit self) {
   @take_notes()
-  @rig.expect_honest()
+  if @is_calm { @rig.expect_exact() } else { @rig.expect_honest() }
   job = @rig.driver.job()
+  expect not (@is_calm and job.has_lost_track)
   if job.number > @last_job and job.phase is :ended(ending) {
     expect job.number == @last_job + 1
     @last_job = job.number
@@ -159,30 +205,57 @@ fn Shift.judge(edit self) {
 
   // Nothing but a payout gives a customer a note that wasn't theirs.
   expect @received.is_empty()
-  expect @rig.driver.counts().totals.paid == @paid
+  totals = @rig.driver.counts().totals
+  expect totals.paid == @paid and totals.returned <= @returned and totals.collected <= @collected
+}
+
+fn Shift.maybe_stick(edit self) {
+  if @is_calm or @rng.below(30) > 0 { return }
+  parts = holders(@rig.setup.stores.size).map(holder => Part.gate(holder)) + [Part.shutter]
+  @rig.machine.stick(parts[@rng.below(parts.size)])
+}
+
+fn Shift.run(edit self, turns: Size) {
+  for _ in 0..turns {
+    @rig.machine.plan_picks(List.filled_by(12, _ => @mishaps()))
+    @maybe_stick()
+    @maybe_cut_power()
+    @act() catch failure {
+      match failure {
+        Refusal(refusal) => {
+          expect refusal is :box_full
+          @visit()
+        }
+        Fault(_) => expect not @is_calm
+        Offline {} => {}
+      }
+
+      @recover()
+    }
+
+    @judge()
+  }
 }
 
 test "every outcome and count is true, whatever goes wrong" (seed: u32) {
   set_time_limit(120s)
-  var shift = Shift { rig: Rig(box_capacity: 6), rng: random.new(seed) }
-  for _ in 0..200 {
-    shift.rig.machine.plan_mishaps(List.filled_by(12, _ => shift.mishap()))
-    if shift.rng.below(40) == 0 {
-      shift.rig.machine.stick(:gate(holders(3)[shift.rng.below(5)]))
-    }
+  var shift = Shift { rig: Rig(6, small_machine()), rng: random.new(seed) }
+  shift.run(200)
+}
 
-    shift.maybe_cut_power()
-    shift.act() catch failure {
-      match failure {
-        Refusal(:box_full) => {
-          shift.visit()
-          shift.recover()
-        }
-        Refusal(refusal) => expect refusal is :no_change
-        Fault(_) | Offline {} => shift.recover()
-      }
-    }
+test "that holds for any currency and any stores" (seed: u32) {
+  set_time_limit(120s)
+  var rng = random.new(seed)
+  rig = Rig(rng.between(1, 10), random_machine(edit rng))
+  var shift = Shift { rig, rng }
+  shift.run(100)
+}
 
-    shift.judge()
-  }
+// A driver that doubted every count, or refused every payout, would pass the two above.
+test "in a calm shift no count is doubted, and no payout that can be made is refused" (seed: u32) {
+  set_time_limit(120s)
+  var rng = random.new(seed)
+  rig = Rig(1000, random_machine(edit rng))
+  var shift = Shift { rig, rng, is_calm: true }
+  shift.run(50)
 }
