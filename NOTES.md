@@ -6,6 +6,7 @@
 - **How many notes does the slot hold?** No sensor counts them, and a cancel has to work even if a note that was handed back is still there. So it's taken to hold a whole bundle on top of what a customer can lay in it.
 - **Should a restart finish a payout?** The customer may have left, so it doesn't. If the shutter had opened, the payout is reported as paid. Otherwise its notes are put back, and it's reported as not paid.
 - **What if an attendant takes only some of a store's notes, or pushes a jammed note on into one?** No sensor shows that, so the store's count is wrong until a pick disagrees with it or it runs empty. Payouts stay exact. Attendants have to empty a store or leave it alone, and take jammed notes out.
+- **What if a note sticks behind the entry sensor?** Backing off a snag in the first 20 mm can take it there. If it doesn't come back, that's reported as a jam. But a recovery with no attendant's visit can't tell it from a pick that brought nothing.
 
 ## Rules that must always hold
 1. I'm shown a payout only when its verified notes total exactly what was asked for.

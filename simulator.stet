@@ -130,6 +130,14 @@ pub fn Simulator.clear_path(edit self) -> List<Note> {
   replace(edit @sheets, []).map(sheet => sheet.note)
 }
 
+// A hastier one leaves any note that hasn't come out as far as the entry sensor.
+pub fn Simulator.clear_visible_path(edit self) -> List<Note> {
+  hidden = @sheets.filter(sheet => sheet.lag >= @front)
+  notes = @clear_path()
+  @sheets = hidden
+  copy notes[..notes.size - @sheets.size]
+}
+
 pub fn Simulator.empty(edit self, holder: Holder) -> List<Note> {
   require @cover is :open
 

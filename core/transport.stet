@@ -79,7 +79,8 @@ pub fn measure(setup: Setup) -> Reading? {
   for attempt in 1..=attempts {
     rewind()
     match scan(setup, is_last_attempt: attempt == attempts) {
-      :nothing => return none
+      // Backing off can pull a note behind the entry sensor, so one that was seen is still there.
+      :nothing => if attempt == 1 { return none } else { fail jam() }
       :done(reading) => {
         is_note = reading is :measured(profile) and profile.identify(setup) is not none
         return if is_note and not is_alone() { :unreadable } else { reading }
@@ -171,6 +172,7 @@ fn is_alone() -> Bool {
 // show something other than what's expected, with the path as it is.
 pub fn deliver(setup: Setup, destination: Destination, expected: Expected) -> Bool {
   set_gates(setup, destination)
+  if expected is :anything { draw_out() }
   exit_bit = u32(1) << match destination {
     :holder(holder) => holder.gate_sensor()
     :reject_box => first_gate_sensor + holders(setup.stores.size).size
@@ -191,6 +193,14 @@ pub fn deliver(setup: Setup, destination: Destination, expected: Expected) -> Bo
   }
 
   fail jam()
+}
+
+// An attendant may have taken a note, and left its follower behind the entry sensor.
+fn draw_out() {
+  var run = Run.start()
+  while run.path == 0 and run.steps <= max_length + length_tolerance + max_pick_gap {
+    _ = run.step(:forward)
+  }
 }
 
 fn is_plausible(path: u32, exit_bit: u32, expected: Expected) -> Bool {

@@ -52,6 +52,15 @@ test "a pick that brings nothing isn't a jam" with Machine = picked(:misfeed) {
   expect measure(small_machine()) is none
 }
 
+test "a note that's backed out of sight and sticks there isn't taken for an empty pick" {
+  var machine = picked(:misfeed)
+  machine.plan_picks([[:snag(5), :jam(0)]])
+  with Machine = edit machine {
+    Machine.pick(:slot)
+    expect measure(small_machine()) fails Fault.jammed(0)
+  }
+}
+
 // A slip of 8 mm would make a five look like a ten.
 test "a slip or a snag doesn't change the length, wherever it happens" {
   at = u16(each(1..530))

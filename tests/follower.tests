@@ -87,3 +87,15 @@ test "a follower doesn't overfill a drum that has one place left" {
   expect rig.accept() == :handed_back(:unrecognized)
   rig.expect_exact()
 }
+
+test "a follower that an attendant leaves out of sight is run out" {
+  var rig = five_tens()
+  rig.machine.plan_picks([[:extra(1, 528), :jam(each(1, 150, 370, 528))]])
+  expect rig.pay(10) fails Fault.jammed(_)
+  rig.machine.open_cover()
+  expect rig.machine.clear_visible_path().size == 1
+  rig.machine.close_cover()
+  _ = rig.recover()
+  expect rig.machine.reject_box.size == 1
+  rig.expect_honest()
+}

@@ -142,7 +142,12 @@ fn Shift.act(edit self) {
 
 fn Shift.visit(edit self) {
   @rig.machine.open_cover()
-  if @rng.below(4) > 0 { _ = @rig.machine.clear_path() }
+  match @rng.below(4) {
+    0 => {}
+    1 => _ = @rig.machine.clear_visible_path()
+    else => _ = @rig.machine.clear_path()
+  }
+
   if @rng.below(2) == 0 { @collected += value_of(@rig.machine.empty_box()) }
   if @rng.below(20) == 0 { _ = @rig.machine.empty(:drum) }
   for store, pile in @rig.driver.counts().stores {
