@@ -1,78 +1,227 @@
 // Chooses the notes for a payout. A store only gives up its top note, so a plan is a number of
 // notes to take from each. If every store holds one denomination, this is bounded coin change.
-import ../setup { Denomination, common_unit, max_bundle }
+part change_proof
+
+import ../machine { max_stores }
+import ../setup { Denomination, max_bundle }
 
 pub type NoteLimit = Int where 0 <= it <= max_bundle
 
 // This is more than any limit, and adding to it saturates.
 const unreachable: u8 = 0xff
 
-// Returns how many notes to take from each stack, whose top is its last item, to make the amount
-// with as few as possible. Returns none if that can't be done with `limit` notes.
+// What the top notes of a stack are worth. Its top is its last item.
+pub spec fn top_value(stack: [Denomination], depth: Int) -> Int {
+  if 0 <= depth <= stack.size { stack[stack.size - depth..].sum(note => note.value) } else { 0 }
+}
+
+// Whether the stacks have that many notes each, which make the amount and are within the limit.
+pub spec fn is_plan(depths: [Size], stacks: [[Denomination]], amount: Int, limit: Int) -> Bool {
+  depths.size == stacks.size
+    and (every i in 0..stacks.size { depths[i] <= stacks[i].size })
+    and depths.sum() <= limit
+    and range_list(0, stacks.size).sum(i => top_value(stacks[i], depths[i])) == amount
+}
+
+// Returns how many notes to take from each stack to make the amount with as few as possible.
+// Returns none if that can't be done with `limit` notes.
 pub fn plan(stacks: [[Denomination]], amount: Size, limit: NoteLimit) -> List<Size>? {
-  tested claim if result is some(depths) {
-    depths.size == stacks.size
-      and depths.sum() <= limit
-      and range_list(0, stacks.size).sum(i => value_of(stacks[i].last_items(depths[i]))) == amount
+  require stacks.size <= max_stores
+  claim if result is some(depths) { is_plan(depths, stacks, amount, limit) }
+
+  // If there's any plan then one is found, and no other has fewer notes.
+  claim every other: List<Size> {
+    if is_plan(other, stacks, amount, limit) {
+      result is some(depths) and depths.sum() <= other.sum()
+    }
   }
 
-  var depths = List<Size>.filled(stacks.size, 0)
-  if amount == 0 { return depths }
+  claim never panics
+  claim terminates
+
+  if amount == 0 { return List<Size>.filled(stacks.size, 0) }
+
+  (unit, largest) = unit_and_largest(stacks, limit)
+  prove every other: List<Size> {
+    if is_plan(other, stacks, amount, limit) { amount <= largest * limit }
+  } by {
+    plan_is_bounded(other, stacks, amount, limit, largest)
+  }
+
+  if amount > largest * limit { return none }
+
+  prove every other: List<Size> {
+    if is_plan(other, stacks, amount, limit) { amount % unit == 0 }
+  } by {
+    plan_is_whole(other, stacks, amount, limit, unit)
+  }
+
+  if amount % unit != 0 { return none }
+
+  target = amount / unit
+  rows = fill_table(stacks, limit, unit, target)
+  prove every other: List<Size> {
+    if is_plan(other, stacks, amount, limit) { rows[stacks.size][target] <= other.sum() }
+  } by {
+    plan_is_in_table(other, stacks, amount, limit, unit, rows)
+  }
+
+  if rows[stacks.size][target] > limit { return none }
+
+  depths = trace_back(rows, stacks, limit, unit, target)
+  proof value_in_units(depths, stacks, limit, unit, stacks.size)
+  depths
+}
+
+// Returns the greatest common divisor of the values that are within reach, and the largest.
+fn unit_and_largest(stacks: [[Denomination]], limit: NoteLimit) -> (Int, Int) {
+  claim 0 <= result.1 <= 0xffff_ffff and bounds_all(result.1, stacks, limit)
+  claim if result.1 > 0 { result.0 > 0 and divides_all(result.0, stacks, limit) }
 
   var unit = 0, largest = 0
-  for stack in stacks {
-    reachable = stack.last_items(limit)
-    unit = unit.gcd(common_unit(reachable))
-    for note in reachable { largest = max(largest, note.value) }
-  }
-
-  if amount > largest * limit or amount % unit != 0 { return none }
-
-  // Row i has the fewest notes that make each multiple of the unit from the first i stacks.
-  width = amount / unit + 1
-  var table = List.filled((stacks.size + 1) * width, unreachable)
-  table[0] = 0
   for i, stack in stacks {
-    next = (i + 1) * width
-    fill_row(
-      table[next - width..next],
-      edit table[next..next + width],
-      stack.last_items(limit),
-      unit,
-    )
+    invariant 0 <= unit and 0 <= largest <= 0xffff_ffff and (unit == 0) == (largest == 0)
+    invariant every k in 0..i { bounds(largest, stacks[k], reach(stacks[k], limit)) }
+    invariant every k in 0..i { divides(unit, stacks[k], reach(stacks[k], limit)) }
+
+    for depth in 0..min(stack.size, limit) {
+      invariant 0 <= unit and 0 <= largest <= 0xffff_ffff and (unit == 0) == (largest == 0)
+      invariant every k in 0..i { bounds(largest, stacks[k], reach(stacks[k], limit)) }
+      invariant every k in 0..i { divides(unit, stacks[k], reach(stacks[k], limit)) }
+      invariant bounds(largest, stack, depth) and divides(unit, stack, depth)
+
+      value = stack[stack.size - 1 - depth].value
+      spec before = unit
+      unit = unit.gcd(value)
+      largest = max(largest, value)
+      prove every k in 0..i { divides(unit, stacks[k], reach(stacks[k], limit)) } by {
+        divisor_divides(unit, before, stacks[k], reach(stacks[k], limit))
+      }
+
+      proof divisor_divides(unit, before, stack, depth)
+    }
   }
 
-  if table[table.size - 1] > limit { return none }
+  (unit, largest)
+}
 
-  // Going back through the rows, find the depth that gave each its entry.
-  var units = width - 1
-  for i, stack in reverse stacks {
-    fewest = Int(table[(i + 1) * width + units])
-    while Int(table[i * width + units]) + depths[i] != fewest {
-      depths[i] += 1
-      units -= stack[stack.size - depths[i]].value / unit
+// Row i has the fewest notes that make each multiple of the unit from the first i stacks.
+fn fill_table(
+  stacks: [[Denomination]],
+  limit: NoteLimit,
+  unit: Int,
+  target: Size,
+) -> List<List<u8>> {
+  proved require stacks.size <= max_stores and unit > 0 and target < 1 << 40
+  claim is_table(result, stacks, limit, unit) and result[0].size == target + 1
+
+  var first = List.filled(target + 1, unreachable)
+  first[0] = 0
+  var rows: List<List<u8>> = [first]
+  for i, stack in stacks {
+    invariant rows.size == i + 1 and is_first_row(rows[0])
+    invariant every k in 0..i + 1 { rows[k].size == target + 1 }
+    invariant every k in 0..i {
+      is_next_row(rows[k + 1], rows[k], stacks[k], reach(stacks[k], limit), unit)
     }
+
+    rows.push(next_row(rows[i], stack, limit, unit))
+  }
+
+  rows
+}
+
+fn next_row(previous: [u8], stack: [Denomination], limit: NoteLimit, unit: Int) -> List<u8> {
+  proved require unit > 0
+  claim is_next_row(result, previous, stack, reach(stack, limit), unit)
+
+  var row = copy previous, units = 0
+  for done in 0..min(stack.size, limit) {
+    invariant units == top_units(stack, done, unit) and units <= done * 0xffff_ffff
+    invariant is_next_row(row, previous, stack, done, unit)
+
+    units += stack[stack.size - 1 - done].value / unit
+    prove units == top_units(stack, done + 1, unit)
+    spec before = row
+    if units < row.size {
+      lower_to(edit row[units..], previous[..row.size - units], u8(done + 1))
+    }
+
+    prove every u in 0..row.size {
+      row[u]
+        == if u < units {
+          Int(before[u])
+        } else {
+          min(Int(before[u]), previous[u - units] + done + 1)
+        }
+    }
+  }
+
+  row
+}
+
+simd fn lower_to(edit row: [u8], rest: [u8], depth: u8) {
+  require rest.size == row.size
+  claim every i in 0..row.size { row[i] == min(Int((old row)[i]), rest[i] + depth) }
+
+  for i in 0..row.size { row[i] = min(row[i], rest[i].saturating_add(depth)) }
+}
+
+// Going back through the rows, finds the depth that gave each its entry.
+fn trace_back(
+  rows: [List<u8>],
+  stacks: [[Denomination]],
+  limit: NoteLimit,
+  unit: Int,
+  target: Size,
+) -> List<Size> {
+  proved require unit > 0 and is_table(rows, stacks, limit, unit) and target < rows[0].size
+  proved require rows[stacks.size][target] <= limit
+  claim is_in_reach(result, stacks, limit) and result.sum() == rows[stacks.size][target]
+  claim units_between(result, stacks, unit, 0, stacks.size) == target
+
+  var depths = List<Size>.filled(stacks.size, 0), units: Int = target
+  for i, stack in reverse stacks {
+    invariant is_in_reach(depths, stacks, limit) and 0 <= units <= target
+    invariant every k in 0..i { depths[k] == 0 }
+    invariant rows[i][units] + depths.sum() == rows[stacks.size][target]
+    invariant units + units_between(depths, stacks, unit, i, stacks.size) == target
+
+    (depth, rest) = find_depth(rows[i], stack, unit, units, rows[i + 1][units], limit)
+    spec before = depths
+    depths[i] = depth
+    units = rest
+    prove units_between(depths, stacks, unit, i + 1, stacks.size)
+      == units_between(before, stacks, unit, i + 1, stacks.size)
   }
 
   depths
 }
 
-fn fill_row(previous: [u8], edit row: [u8], stack: [Denomination], unit: Int) {
-  require previous.size == row.size, stack.size <= max_bundle
+// Returns a depth that makes the units with `fewest` notes, and what it leaves for earlier stacks.
+fn find_depth(
+  previous: [u8],
+  stack: [Denomination],
+  unit: Int,
+  units: Size,
+  fewest: u8,
+  limit: NoteLimit,
+) -> (Size, Size) {
+  proved require unit > 0 and units < previous.size and fewest < unreachable
+  proved require fewest == best(previous, stack, reach(stack, limit), unit, units)
+  claim result.0 <= reach(stack, limit) and result.1 == units - top_units(stack, result.0, unit)
+  claim previous[result.1] + result.0 == fewest
 
-  row.copy_from(previous)
-  var units = 0
-  for depth in 1..=stack.size {
-    units += stack[stack.size - depth].value / unit
-    if units >= row.size { return }
-    lower_to(edit row[units..], previous[..row.size - units], u8(depth))
+  spec found = best_depth(previous, stack, reach(stack, limit), unit, units)
+  var depth = 0, rest: Int = units
+  while Int(previous[rest]) + depth != fewest {
+    invariant 0 <= depth <= found and rest == units - top_units(stack, depth, unit) and rest >= 0
+    decreases found - depth
+
+    depth += 1
+    proof units_grow(stack, depth, found, unit)
+    rest -= stack[stack.size - depth].value / unit
   }
+
+  (depth, rest)
 }
-
-simd fn lower_to(edit row: [u8], rest: [u8], depth: u8) {
-  require rest.size == row.size
-
-  for i in 0..row.size { row[i] = min(row[i], rest[i].saturating_add(depth)) }
-}
-
-spec fn value_of(notes: [Denomination]) -> Int { notes.sum(note => note.value) }
