@@ -154,13 +154,20 @@ pub fn Driver.cancel(edit self) -> Job fails Refusal | machine.Fault | machine.O
 }
 
 // Whether the stores can make the amount, provided that no note turns out to be doubtful.
-pub fn Driver.can_pay(self, amount: Size) -> Bool { payout.is_possible(@mover, amount) }
+pub fn Driver.can_pay(self, amount: Size) -> Bool {
+  claim result == payout.can_make(@mover, [], amount, @mover.setup.bundle)
+
+  payout.is_possible(@mover, amount)
+}
 
 // Presents exactly the amount. After a `Refusal` nothing has been presented, but after any other
 // failure only `recover` can say, so don't pay again before asking it.
 pub fn Driver.pay(edit self, amount: Size) -> Job fails Refusal | machine.Fault | machine.Offline
     uses machine.Machine, machine.Memory {
   claim if succeeds { result.phase is :ended(:paid) and result.settled == amount }
+
+  // If the books show a way to make the amount, it's refused only after trying.
+  claim if fails Refusal.no_change and (old self).can_pay(amount) { payout.run returned false }
 
   @check_ready()
   if not @job().phase.is_idle() { fail Refusal.deposit_open }

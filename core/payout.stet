@@ -2,9 +2,28 @@
 import ../machine { StoreIndex }
 import ../setup { Denomination }
 import ./change
+import ./ledger { worth }
 import ./mover { Mover }
 
+// The notes that the books have in each store, with none for those that are left out.
+spec fn offered(state: Mover, stuck: [StoreIndex]) -> [[Denomination]] {
+  range_list(0, state.setup.stores.size).map(store => {
+    if state.ledger.piles.get(store + 2) is some(pile) and not stuck.any(other => other == store) {
+      pile.notes[..]
+    } else {
+      []
+    }
+  })
+}
+
+// Whether at most `limit` notes from the tops of the stores make the amount.
+pub spec fn can_make(state: Mover, stuck: [StoreIndex], amount: Int, limit: Int) -> Bool {
+  any depths: List<Size> { change.is_plan(depths, offered(state, stuck), amount, limit) }
+}
+
 pub fn is_possible(state: Mover, amount: Size) -> Bool {
+  claim result == can_make(state, [], amount, state.setup.bundle)
+
   change.plan(stacks(state, []), amount, state.setup.bundle) is not none
 }
 
@@ -13,6 +32,8 @@ pub fn run(edit state: Mover, amount: Size) -> Bool {
   claim if succeeds and result {
     state.ledger.job.phase is :ended(:paid) and state.ledger.job.settled == amount
   }
+
+  claim if succeeds and not result { last next_store returned none }
 
   state.ledger.begin_payout(amount)
   var stuck = List<StoreIndex>()
@@ -37,6 +58,14 @@ pub fn run(edit state: Mover, amount: Size) -> Bool {
 
 // The rest is planned afresh for each note, since a doubtful one changes what the stores can reach.
 fn next_store(state: Mover, stuck: [StoreIndex]) -> StoreIndex? {
+  spec slot = state.ledger.piles[0]
+  spec owed = state.ledger.job.amount - worth(slot.notes)
+
+  // A payout is given up only if the slot is in doubt, or the rest can't be made.
+  claim if slot.is_counted and owed > 0 {
+    (result is not none) == can_make(state, stuck, owed, state.setup.bundle - slot.notes.size)
+  }
+
   gathered = state.ledger.pile(:slot)
   if not gathered.is_counted { return none }
   rest = state.ledger.job.amount - gathered.value()
@@ -45,8 +74,12 @@ fn next_store(state: Mover, stuck: [StoreIndex]) -> StoreIndex? {
 }
 
 fn stacks(state: Mover, stuck: [StoreIndex]) -> List<[Denomination]> {
+  claim result == offered(state, stuck)
+
   var all = List<[Denomination]>()
   for store in 0..state.setup.stores.size {
+    invariant all == offered(state, stuck)[..store]
+
     notes = state.ledger.pile(:store(store)).notes[..]
     all.push(if stuck.has(store) { notes[..0] } else { notes })
   }
