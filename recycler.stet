@@ -101,6 +101,8 @@ pub fn Driver.job(self) -> Job { @mover.ledger.job }
 
 // Notes that a fault has left on the path or behind the shutter aren't listed until it's cleared.
 pub fn Driver.counts(self) -> Counts {
+  claim result.totals.paid == @total_paid()
+
   books = @mover.ledger
   Counts {
     drum: books.pile(:drum),
@@ -110,10 +112,14 @@ pub fn Driver.counts(self) -> Counts {
   }
 }
 
+spec fn Driver.total_paid(self) -> Int { @mover.ledger.totals.paid }
+
 // Takes the top note from the slot onto the drum, or hands it back. Either way, that opens a
 // deposit if there isn't one, and it stays open until it's confirmed or canceled.
 pub fn Driver.accept(edit self) -> Intake fails Refusal | machine.Fault | machine.Offline
     uses machine.Machine, machine.Memory {
+  claim @total_paid() == (old self).total_paid()
+
   @check_ready()
   senses = transport.sense()
   if not senses.has_notes(:slot) { return :slot_empty }
@@ -134,6 +140,8 @@ pub fn Driver.accept(edit self) -> Intake fails Refusal | machine.Fault | machin
 // Credits the deposit, and moves its notes to the stores.
 pub fn Driver.confirm(edit self) -> Job fails Refusal | machine.Fault | machine.Offline
     uses machine.Machine, machine.Memory {
+  claim @total_paid() == (old self).total_paid()
+
   @start_closing_deposit()
 
   // allow(slow-guard): It adds up the drum's notes once for each deposit.
@@ -146,6 +154,8 @@ pub fn Driver.confirm(edit self) -> Job fails Refusal | machine.Fault | machine.
 // Gives the deposit's own notes back.
 pub fn Driver.cancel(edit self) -> Job fails Refusal | machine.Fault | machine.Offline
     uses machine.Machine, machine.Memory {
+  claim @total_paid() == (old self).total_paid()
+
   @start_closing_deposit()
   @mover.ledger.cancel_deposit()
   @mover.save()
@@ -165,6 +175,8 @@ pub fn Driver.can_pay(self, amount: Size) -> Bool {
 pub fn Driver.pay(edit self, amount: Size) -> Job fails Refusal | machine.Fault | machine.Offline
     uses machine.Machine, machine.Memory {
   claim if succeeds { result.phase is :ended(:paid) and result.settled == amount }
+  claim if succeeds { @total_paid() == (old self).total_paid() + amount }
+  claim if fails Refusal { @total_paid() == (old self).total_paid() }
 
   // If the books show a way to make the amount, it's refused only after trying.
   claim if fails Refusal.no_change and (old self).can_pay(amount) { payout.run returned false }

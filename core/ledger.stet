@@ -51,12 +51,24 @@ pub type Ledger {
       + @totals.paid
       + @totals.collected
       + @totals.uncertain
+  // A payout that's being presented is exact, even in books that were read back after a restart.
+  claim if @job.phase is :presenting {
+    @movement is :still and @piles[0].is_counted and worth(@piles[0].notes) == @job.amount
+  }
+  // Nothing is counted as paid but the amount of a payout that was being presented.
+  claim every method {
+    if old @job.phase is :presenting and @job.phase is :ended(:paid) {
+      @totals.paid == old @totals.paid + old @job.amount and @job.settled == old @job.amount
+    } else {
+      @totals.paid == old @totals.paid
+    }
+  }
 
 pub fn Ledger.new(store_count: Size) -> Ledger {
   Ledger { piles: List.filled(store_count + 2, Pile {}) }
 }
 
-// Rebuilds books that were saved, or returns none if their money doesn't add up.
+// Rebuilds books that were saved, or returns none if their money or their payout doesn't add up.
 pub fn Ledger.restore(
   take piles: List<Pile>,
   movement: Movement,
@@ -68,6 +80,11 @@ pub fn Ledger.restore(
   inside = piles.sum(pile => pile.value()) + on_path + rejects.tally.value
   gone = totals.returned + totals.paid + totals.collected + totals.uncertain
   if inside + gone != totals.accepted { return none }
+  if job.phase is :presenting {
+    if movement is not :still or not piles[0].is_counted { return none }
+    if piles[0].value() != job.amount { return none }
+  }
+
   Ledger { piles, movement, rejects, totals, job }
 }
 
@@ -167,7 +184,7 @@ pub fn Ledger.holds_exactly(self, holder: Holder, amount: Int) -> Bool {
 }
 
 pub fn Ledger.begin_pick(edit self, source: Holder) {
-  require @movement is :still
+  require @movement is :still, @job.phase is not :presenting
 
   @movement = :picking(source)
 }
@@ -245,6 +262,8 @@ pub fn Ledger.arrive(edit self) {
 
 // Gives up on knowing what's in the holder.
 fn Ledger.lose_count(edit self, holder: Holder) {
+  require @job.phase is not :presenting
+
   if not @is_booked(holder) { return }
   @totals.uncertain += replace(edit @piles[holder.index()], Pile { is_counted: false }).value()
   @job.lose_track()
@@ -258,6 +277,12 @@ pub fn Ledger.lose_track(edit self) {
 
 // Brings saved books up to date with what the sensors show after an interruption.
 pub fn Ledger.resume(edit self, senses: Senses) {
+  // An interrupted payout counts as paid exactly when its shutter had opened.
+  claim if (old @job.phase).is_payout() {
+    is_shown = old @job.phase is :presenting and senses.is_shutter_open
+    @job.phase == if is_shown { :ended(:paid) } else { :withdrawing }
+  }
+
   // The shutter is closed before a payout starts, and only presenting it opens the shutter again.
   if @job.phase is :presenting and senses.is_shutter_open {
     @end_job()
@@ -289,6 +314,8 @@ fn Ledger.disturb(edit self, is_path_clear: Bool) {
 }
 
 fn Ledger.give_up_on_path(edit self) {
+  require @job.phase is not :presenting
+
   @job.lose_track()
   match @movement {
     :still => @movement = :flushing(:reject_box)
@@ -338,6 +365,8 @@ pub fn Ledger.reconcile(edit self, senses: Senses, after_visit: Bool) {
 }
 
 fn Ledger.reconcile_pile(edit self, holder: Holder, has_notes: Bool, after_visit: Bool) {
+  require @job.phase is not :presenting
+
   if not has_notes {
     value = replace(edit @piles[holder.index()], Pile {}).value()
     book_removal(edit @totals, edit @job, value, after_visit and holder is :store(_))

@@ -96,3 +96,17 @@ test "a payout is complete only when its last verified note has arrived" {
   expect ledger.job == Job { number: 1, phase: :ended(:paid), amount: 15, settled: 15 }
   expect ledger.totals.paid == 15
 }
+
+test "saved books that present a wrong payout aren't read back" {
+  (amount, movement, is_counted) = each(
+    (10, Movement.still, true),
+    (15, Movement.still, true),
+    (10, Movement.flushing(:reject_box), true),
+    (10, Movement.still, false),
+  )
+
+  piles = [Pile { notes: [ten], is_counted }, Pile {}]
+  job = Job { number: 1, phase: :presenting, amount }
+  restored = Ledger.restore(piles, movement, Rejects {}, Totals { accepted: 10 }, job)
+  expect (restored is not none) == (amount == 10 and movement is :still and is_counted)
+}

@@ -44,6 +44,8 @@ pub fn Mover.recover(edit self) {
 // Takes the holder's top piece to wherever it belongs. Returns none if the holder won't feed.
 pub fn Mover.move_from(edit self, source: Holder) -> Route? {
   claim if source is not :slot { @ledger.job.amount == old @ledger.job.amount }
+  claim @ledger.totals.paid == old @ledger.totals.paid
+    and @ledger.job.phase == old @ledger.job.phase
 
   for _ in 0..transport.attempts {
     invariant if source is not :slot { @ledger.job.amount == old @ledger.job.amount }
@@ -112,6 +114,9 @@ pub fn check_box() {
 
 // Moves everything out of the holder. It goes by the sensor, since the pile may have no count.
 fn Mover.drain(edit self, source: Holder) {
+  claim @ledger.totals.paid == old @ledger.totals.paid
+    and @ledger.job.phase == old @ledger.job.phase
+
   while transport.sense().has_notes(source) {
     if @ledger.unknown_destination() is :reject_box { check_box() }
     close_shutter()
@@ -121,6 +126,8 @@ fn Mover.drain(edit self, source: Holder) {
 
 // Does what's left of the job, unless it's a deposit that can go on, and then opens the shutter.
 pub fn Mover.settle(edit self) {
+  claim @ledger.totals.paid == old @ledger.totals.paid
+
   if @ledger.job.phase is :accepting and @ledger.job.has_lost_track {
     @ledger.cancel_deposit()
     @save()

@@ -33,6 +33,10 @@ pub fn run(edit state: Mover, amount: Size) -> Bool {
     state.ledger.job.phase is :ended(:paid) and state.ledger.job.settled == amount
   }
 
+  claim if succeeds {
+    state.ledger.totals.paid == old state.ledger.totals.paid + if result { amount } else { 0 }
+  }
+
   claim if succeeds and not result { last next_store returned none }
 
   state.ledger.begin_payout(amount)
