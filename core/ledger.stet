@@ -99,6 +99,15 @@ spec fn worth_on_path(movement: Movement) -> Int {
   }
 }
 
+// The holder that's being picked from, unless the pick is known to have brought just one note.
+spec fn unchecked_source(movement: Movement) -> Holder? {
+  match movement {
+    :picking(source) => source
+    :carrying(transit) if transit.cargo is not :verified(_) => transit.source
+    else => none
+  }
+}
+
 pub fn Pile.value(self) -> Size {
   claim result == worth(@notes)
 
@@ -200,6 +209,10 @@ pub type Verdict = verified(Denomination) | doubtful(Size) | unknown
 
 // Takes the piece that was picked out of its source's pile, and sends it on.
 pub fn Ledger.depart(edit self, verdict: Verdict, destination: Destination) {
+  // Only a verified note adds to a deposit, and only by its own value.
+  claim @job.amount == old @job.amount
+    or (verdict is :verified(note) and @job.amount == old @job.amount + note.value)
+
   :picking(source) = @movement else panic("nothing was being picked")
   cargo: Cargo = match verdict {
     :verified(note) => {
@@ -283,6 +296,8 @@ pub fn Ledger.resume(edit self, senses: Senses) {
     @job.phase == if is_shown { :ended(:paid) } else { :withdrawing }
   }
 
+  claim if senses.cover is not :closed { Ledger.disturb called }
+
   // The shutter is closed before a payout starts, and only presenting it opens the shutter again.
   if @job.phase is :presenting and senses.is_shutter_open {
     @end_job()
@@ -304,6 +319,11 @@ pub fn Ledger.resume(edit self, senses: Senses) {
 
 // Records that something may have been taken from the path, or left on it.
 fn Ledger.disturb(edit self, is_path_clear: Bool) {
+  // A store that may have given up notes that nobody saw doesn't keep its count.
+  claim if unchecked_source(old @movement) is some(:store(store)) {
+    not @piles[store + 2].is_counted
+  }
+
   if is_path_clear and @movement is :still { return }
 
   // Of several notes, some may have arrived before the belt halted.

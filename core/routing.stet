@@ -25,6 +25,21 @@ pub fn route(setup: Setup, ledger: Ledger, source: Holder, reading: Reading) -> 
       and ledger.pile(source).notes.last() == note
   }
 
+  // Only a note that the head has identified is verified, and only a verified one is kept for use.
+  claim if result.verdict is :verified(note) {
+    reading is :measured(profile) and profile.identify(setup) == note
+  }
+
+  claim if result.destination is :holder(:drum | :store(_)) { result.verdict is :verified(_) }
+
+  // No holder is sent more than the books say it has room for, or a value that it doesn't take.
+  claim if result.destination is :holder(:drum) { ledger.piles[1].notes.size < setup.bundle }
+  claim if result.destination is :holder(:store(store)) and result.verdict is :verified(note) {
+    ledger.piles[store + 2].is_counted
+      and ledger.piles[store + 2].notes.size < setup.stores[store].capacity
+      and setup.stores[store].values.has(note.value)
+  }
+
   unusable = ledger.unknown_destination()
   :measured(profile) = reading
     else return Route { verdict: :unknown, destination: unusable, rejection: :unrecognized }
