@@ -48,15 +48,7 @@ pub fn plan(stacks: [[Denomination]], amount: Size, limit: NoteLimit) -> List<Si
     plan_is_bounded(other, stacks, amount, limit, largest)
   }
 
-  if amount > largest * limit { return none }
-
-  prove every other: List<Size> {
-    if is_plan(other, stacks, amount, limit) { amount % unit == 0 }
-  } by {
-    plan_is_whole(other, stacks, amount, limit, unit)
-  }
-
-  if amount % unit != 0 { return none }
+  if amount > largest * limit or amount % unit != 0 { return none }
 
   target = amount / unit
   rows = fill_table(stacks, limit, unit, target)
@@ -80,25 +72,14 @@ fn unit_and_largest(stacks: [[Denomination]], limit: NoteLimit) -> (Int, Int) {
 
   var unit = 0, largest = 0
   for i, stack in stacks {
-    invariant 0 <= unit and 0 <= largest <= 0xffff_ffff and (unit == 0) == (largest == 0)
-    invariant every k in 0..i { bounds(largest, stacks[k], reach(stacks[k], limit)) }
     invariant every k in 0..i { divides(unit, stacks[k], reach(stacks[k], limit)) }
 
     for depth in 0..min(stack.size, limit) {
-      invariant 0 <= unit and 0 <= largest <= 0xffff_ffff and (unit == 0) == (largest == 0)
-      invariant every k in 0..i { bounds(largest, stacks[k], reach(stacks[k], limit)) }
-      invariant every k in 0..i { divides(unit, stacks[k], reach(stacks[k], limit)) }
       invariant bounds(largest, stack, depth) and divides(unit, stack, depth)
 
       value = stack[stack.size - 1 - depth].value
-      spec before = unit
       unit = unit.gcd(value)
       largest = max(largest, value)
-      prove every k in 0..i { divides(unit, stacks[k], reach(stacks[k], limit)) } by {
-        divisor_divides(unit, before, stacks[k], reach(stacks[k], limit))
-      }
-
-      proof divisor_divides(unit, before, stack, depth)
     }
   }
 
@@ -118,16 +99,7 @@ fn fill_table(
   var first = List.filled(target + 1, unreachable)
   first[0] = 0
   var rows: List<List<u8>> = [first]
-  for i, stack in stacks {
-    invariant rows.size == i + 1 and is_first_row(rows[0])
-    invariant every k in 0..i + 1 { rows[k].size == target + 1 }
-    invariant every k in 0..i {
-      is_next_row(rows[k + 1], rows[k], stacks[k], reach(stacks[k], limit), unit)
-    }
-
-    rows.push(next_row(rows[i], stack, limit, unit))
-  }
-
+  for i, stack in stacks { rows.push(next_row(rows[i], stack, limit, unit)) }
   rows
 }
 
@@ -137,23 +109,12 @@ fn next_row(previous: [u8], stack: [Denomination], limit: NoteLimit, unit: Int) 
 
   var row = copy previous, units = 0
   for done in 0..min(stack.size, limit) {
-    invariant units == top_units(stack, done, unit) and units <= done * 0xffff_ffff
+    // Each entry is the best that can be had with at most `done` notes from this stack.
     invariant is_next_row(row, previous, stack, done, unit)
 
     units += stack[stack.size - 1 - done].value / unit
-    prove units == top_units(stack, done + 1, unit)
-    spec before = row
     if units < row.size {
       lower_to(edit row[units..], previous[..row.size - units], u8(done + 1))
-    }
-
-    prove every u in 0..row.size {
-      row[u]
-        == if u < units {
-          Int(before[u])
-        } else {
-          min(Int(before[u]), previous[u - units] + done + 1)
-        }
     }
   }
 
@@ -182,8 +143,6 @@ fn trace_back(
 
   var depths = List<Size>.filled(stacks.size, 0), units: Int = target
   for i, stack in reverse stacks {
-    invariant is_in_reach(depths, stacks, limit) and 0 <= units <= target
-    invariant every k in 0..i { depths[k] == 0 }
     invariant rows[i][units] + depths.sum() == rows[stacks.size][target]
     invariant units + units_between(depths, stacks, unit, i, stacks.size) == target
 

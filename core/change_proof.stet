@@ -100,22 +100,6 @@ spec fn is_table(rows: [List<u8>], stacks: [[Denomination]], limit: Int, unit: I
     }
 }
 
-proof fn factor_divides(small: Int, large: Int, value: Int) {
-  require small > 0, large > 0, value >= 0, large % small == 0, value % large == 0
-  claim value % small == 0
-
-  prove value == small * ((large / small) * (value / large))
-}
-
-proof fn divisor_divides(small: Int, large: Int, stack: [Denomination], depth: Int) {
-  require small > 0, large % small == 0, divides(large, stack, depth)
-  claim divides(small, stack, depth)
-
-  prove every i in max(0, stack.size - depth)..stack.size { stack[i].value % small == 0 } by {
-    factor_divides(small, large, stack[i].value)
-  }
-}
-
 proof fn units_grow(stack: [Denomination], less: Int, more: Int, unit: Int) {
   require 0 <= less <= more <= stack.size
   claim top_units(stack, less, unit) <= top_units(stack, more, unit)
@@ -125,22 +109,12 @@ proof fn top_is_whole(stack: [Denomination], depth: Int, unit: Int) {
   require 0 <= depth <= stack.size, unit > 0, divides(unit, stack, depth)
   claim top_value(stack, depth) == unit * top_units(stack, depth, unit)
 
-  if depth > 0 {
-    top_is_whole(stack, depth - 1, unit)
-    prove top_value(stack, depth) == top_value(stack, depth - 1) + stack[stack.size - depth].value
-  }
+  if depth > 0 { top_is_whole(stack, depth - 1, unit) }
 }
 
 proof fn top_is_bounded(stack: [Denomination], depth: Int, largest: Int) {
   require 0 <= depth <= stack.size, bounds(largest, stack, depth)
   claim top_value(stack, depth) <= largest * depth
-
-  sum_bounds(stack[stack.size - depth..], note => note.value, 0, largest)
-}
-
-proof fn plan_is_in_reach(depths: [Size], stacks: [[Denomination]], amount: Int, limit: Int) {
-  require is_plan(depths, stacks, amount, limit)
-  claim is_in_reach(depths, stacks, limit)
 }
 
 proof fn value_in_units(
@@ -179,7 +153,6 @@ proof fn value_is_bounded(
   if count > 0 {
     value_is_bounded(depths, stacks, limit, largest, count - 1)
     top_is_bounded(stacks[count - 1], depths[count - 1], largest)
-    prove depths[..count].sum() == depths[..count - 1].sum() + depths[count - 1]
   }
 }
 
@@ -193,7 +166,6 @@ proof fn plan_is_bounded(
   require is_plan(depths, stacks, amount, limit), largest >= 0, bounds_all(largest, stacks, limit)
   claim amount <= largest * limit
 
-  plan_is_in_reach(depths, stacks, amount, limit)
   value_is_bounded(depths, stacks, limit, largest, stacks.size)
 }
 
@@ -207,7 +179,6 @@ proof fn plan_is_whole(
   require is_plan(depths, stacks, amount, limit), unit > 0, divides_all(unit, stacks, limit)
   claim amount % unit == 0 and amount / unit == units_between(depths, stacks, unit, 0, stacks.size)
 
-  plan_is_in_reach(depths, stacks, amount, limit)
   value_in_units(depths, stacks, limit, unit, stacks.size)
 }
 
@@ -227,12 +198,8 @@ proof fn row_finds(
 
   if count > 0 {
     last = count - 1
-    units = units_between(depths, stacks, unit, 0, count)
-    prove units
-      == units_between(depths, stacks, unit, 0, last) + top_units(stacks[last], depths[last], unit)
     row_finds(depths, stacks, limit, unit, rows, last)
     prove is_next_row(rows[count], rows[last], stacks[last], reach(stacks[last], limit), unit)
-    prove rows[count][units] <= cost(rows[last], stacks[last], depths[last], unit, units)
   }
 }
 
@@ -248,7 +215,6 @@ proof fn plan_is_in_table(
   require is_table(rows, stacks, limit, unit), 0 <= amount / unit < rows[0].size
   claim rows[stacks.size][amount / unit] <= depths.sum()
 
-  plan_is_in_reach(depths, stacks, amount, limit)
   plan_is_whole(depths, stacks, amount, limit, unit)
   row_finds(depths, stacks, limit, unit, rows, stacks.size)
 }

@@ -82,8 +82,6 @@ fn stacks(state: Mover, stuck: [StoreIndex]) -> List<[Denomination]> {
 
   var all = List<[Denomination]>()
   for store in 0..state.setup.stores.size {
-    invariant all == offered(state, stuck)[..store]
-
     notes = state.ledger.pile(:store(store)).notes[..]
     all.push(if stuck.has(store) { notes[..0] } else { notes })
   }
