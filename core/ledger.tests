@@ -110,3 +110,10 @@ test "saved books that present a wrong payout aren't read back" {
   restored = Ledger.restore(piles, movement, Rejects {}, Totals { accepted: 10 }, job)
   expect (restored is not none) == (amount == 10 and movement is :still and is_counted)
 }
+
+test "saved books that don't balance aren't read back" {
+  accepted = each(9, 10, 11)
+  piles = [Pile {}, Pile { notes: [ten] }]
+  restored = Ledger.restore(piles, :still, Rejects {}, Totals { accepted }, Job {})
+  expect (restored is not none) == (accepted == 10)
+}

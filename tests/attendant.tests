@@ -140,3 +140,17 @@ test "a payout is never wrong, even if the books are" {
   expect rig.machine.take_notes().is_empty()
   rig.expect_honest()
 }
+
+test "a note that's left on the path of a machine at rest goes to the reject box" {
+  var rig = stocked([five])
+  stray = rig.insert(ten)
+  with Machine = edit rig.machine {
+    Machine.set_shutter(false)
+    Machine.pick(:slot)
+  }
+
+  rig.reboot()
+  expect rig.recover() == Job { number: 1, phase: :ended(:credited), amount: 5, settled: 5 }
+  expect rig.machine.reject_box == [stray] and not rig.driver.counts().rejects.is_exact
+  rig.expect_honest()
+}
