@@ -30,8 +30,8 @@ pub type Mishap =
   // The note runs past its open gate.
   | overshoot
 
-// Something that an attendant has to free.
-pub type Part = gate(Holder) | shutter
+// Something that an attendant has to free. A belt that's stuck still runs backward.
+pub type Part = gate(Holder) | shutter | belt
 
 // A note on the path. `turned_at` is the sensor of the gate that it has gone into.
 type Sheet { note: Note, lag: Int, turned_at: Int? = none }
@@ -82,6 +82,9 @@ pub fn Simulator.print(edit self, denomination: Denomination) -> Note {
 pub fn Simulator.notes_in(self, holder: Holder) -> [Note] { @stacks[holder.index()] }
 
 pub fn Simulator.notes_on_path(self) -> List<Note> { @sheets.map(sheet => sheet.note) }
+
+// Whether there are notes on the path, and all of them are behind the entry sensor.
+pub fn Simulator.has_hidden_notes(self) -> Bool { not @sheets.is_empty() and @senses().path == 0 }
 
 // A customer lays a note in the slot, on top of any others.
 pub fn Simulator.insert(edit self, note: Note) {
@@ -245,6 +248,8 @@ fn lags(mishaps: [Mishap]) -> List<Int> {
 
 // Whether this step of the belt takes the notes with it.
 fn Simulator.grips(edit self, direction: Direction) -> Bool {
+  if direction is :forward and @stuck.has(:belt) { return false }
+
   for edit mishap in @mishaps {
     match mishap {
       :jam(at) if at == @front => return false

@@ -56,6 +56,19 @@ test "reversing frees a snag, but not a jam" {
   }
 }
 
+test "a stuck belt can back a note out of sight, but not bring it forward" {
+  var machine = loaded()
+  machine.stick(:belt)
+  with Machine = edit machine {
+    Machine.pick(:slot)
+    expect run_belt(500).path == 0b01
+    _ = Machine.step(:back)
+    expect run_belt(500).path == 0
+  }
+
+  expect machine.has_hidden_notes()
+}
+
 test "a double can slip, snag and then jam" {
   var machine = loaded()
   machine.plan_picks([[:extra(1, 10), :slip(50, 7), :snag(150), :jam(250)]])

@@ -2,7 +2,8 @@
 // on the path, so the driver mustn't carry on as if the path were clear.
 import ../core/samples { five, ten }
 import ../machine { Fault, Offline }
-import ./rig { Rig, stocked }
+import ../simulator { Mishap, Note }
+import ./rig { Call, Rig, serials, stocked, value_of }
 
 test "a customer's note that sticks out of sight stays a jam, and the job says so" {
   var rig = Rig()
@@ -42,4 +43,41 @@ test "a note that an attendant has left on the path isn't backed out of sight" {
   expect rig.clear_jam().size == 1
   expect rig.recover().phase == :ended(:not_paid)
   rig.expect_honest()
+}
+
+// Each recovery backs off again, so a belt that won't run forward takes a note back from anywhere.
+test "however often it's tried, a recovery succeeds only if the path is clear" {
+  set_time_limit(120s)
+  call = each(Call.all)
+  has_visit = each(false, true)
+  var start = stocked([five, ten, ten]), own = List<Note>()
+  if call is not :pay { own = start.offer([five, ten]) }
+  if call is :accept { own += [start.insert(ten), start.insert(ten)] }
+  start.machine.plan_mishaps([each(Mishap.smooth, :extra(1, 60), :extra(1, 400))])
+  for cut in 0..750 by 17 {
+    var trial = start.duplicate()
+    trial.machine.cut_power_after(cut)
+    expect trial.make(call) fails Offline {}
+    trial.machine.stick(:belt)
+    if has_visit {
+      trial.machine.open_cover()
+      trial.machine.close_cover()
+    }
+
+    trial.reboot()
+    for _ in 0..15 {
+      _ = trial.recover() catch Fault(_) { continue }
+      expect trial.machine.notes_on_path().is_empty()
+    }
+
+    _ = trial.clear_jam()
+    job = trial.recover()
+    trial.expect_honest()
+    received = trial.machine.take_notes()
+    if call is :pay { expect received.is_empty() }
+    if job.phase is :ended(:returned) {
+      expect job.settled <= value_of(received)
+      expect job.has_lost_track or serials(received) == serials(own)
+    }
+  }
 }

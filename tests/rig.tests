@@ -44,6 +44,18 @@ pub fn Rig.recover(edit self) -> Job {
   with Machine, Memory = edit @machine { @driver.recover() }
 }
 
+pub type Call = accept | confirm | cancel | pay
+
+// Makes any of the calls that move notes. A payout is of ten.
+pub fn Rig.make(edit self, call: Call) {
+  match call {
+    :accept => _ = @accept()
+    :confirm => _ = @confirm()
+    :cancel => _ = @cancel()
+    :pay => _ = @pay(10)
+  }
+}
+
 // Brings the power back, with a driver that knows only what was saved.
 pub fn Rig.reboot(edit self) {
   @machine.restore_power()

@@ -26,7 +26,7 @@ unique type Shift {
 
 fn Shift.position(edit self) -> u16 {
   path_length = 1100 + 100 * @rig.setup.stores.size
-  u16(@rng.between(1, if @rng.below(2) == 0 { 600 } else { path_length }))
+  u16(@rng.between(0, @rng.choice([20, 600, 600, path_length, path_length]) else 0))
 }
 
 fn Shift.mishap(edit self) -> Mishap {
@@ -143,7 +143,8 @@ fn Shift.act(edit self) {
 fn Shift.visit(edit self) {
   @rig.machine.open_cover()
   match @rng.below(4) {
-    0 => {}
+    // If a stuck note is left where no sensor shows it, no driver could tell that from its removal.
+    0 if not @rig.machine.has_hidden_notes() => {}
     1 => _ = @rig.machine.clear_visible_path()
     else => _ = @rig.machine.clear_path()
   }
@@ -216,7 +217,8 @@ fn Shift.judge(edit self) {
 
 fn Shift.maybe_stick(edit self) {
   if @is_calm or @rng.below(30) > 0 { return }
-  parts = holders(@rig.setup.stores.size).map(holder => Part.gate(holder)) + [Part.shutter]
+  gates = holders(@rig.setup.stores.size).map(holder => Part.gate(holder))
+  parts = gates + [Part.shutter, Part.belt]
   @rig.machine.stick(parts[@rng.below(parts.size)])
 }
 
