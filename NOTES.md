@@ -6,7 +6,7 @@
 - **How many notes does the slot hold?** No sensor counts them, and a cancel has to work even if a note that was handed back is still there. So it's taken to hold a whole bundle on top of what a customer can lay in it.
 - **Should a restart finish a payout?** The customer may have left, so it doesn't. If the shutter had opened, the payout is reported as paid. Otherwise its notes are put back, and it's reported as not paid.
 - **What if an attendant takes only some of a store's notes, or pushes a jammed note on into one?** No sensor shows that, so the store's count is wrong until a pick disagrees with it or it runs empty. Payouts stay exact. Attendants have to empty a store or leave it alone, and take jammed notes out.
-- **What if a note sticks behind the entry sensor?** Backing off a snag in the first 20 mm can take it there. If it doesn't come back, that's reported as a jam. But a recovery with no attendant's visit can't tell it from a pick that brought nothing.
+- **What if an attendant leaves a note stuck behind the entry sensor?** Backing off a snag can take it there. That's reported as a jam at sensor 0, until the note comes back or the cover has been opened. After that, no sensor can tell it from one that was taken out, so attendants have to look there.
 
 ## Rules that must always hold
 1. I'm shown a payout only when its verified notes total exactly what was asked for.
@@ -22,6 +22,7 @@
 - The shutter is open whenever the machine is at rest. Notes that are left in the slot aren't taken back, and a payout is refused until they're gone.
 - A note may be 2 mm off in length, and a tenth off in thickness. One that slips under the head is measured again.
 - Measuring a note includes running it 400 mm on, to see that no other follows it. If one does, both are handed back, or go to the reject box. A customer's note that jams before then isn't in the job's amount, and the job says that it has lost track.
+- After an attendant's visit, a note that snags before the head isn't backed off. It's a jam.
 - A pick, a measurement and a delivery are each tried three times. A store that won't feed is left out of that payout.
 - Up to four notes that stick together are counted exactly. A piece that can't be counted, or that a jam keeps from being measured, puts its whole store in doubt. So does a doubtful one that's on the path when the cover is opened.
 - A store in doubt neither takes nor pays notes until an attendant has emptied it. Its value moves to `uncertain`, and stays there.

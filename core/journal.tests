@@ -9,6 +9,7 @@ fn with_deposit(notes: [Denomination]) -> Ledger {
   ledger.begin_deposit()
   for note in notes {
     ledger.begin_pick(:slot)
+    ledger.begin_measuring()
     ledger.depart(:verified(note), :holder(:drum))
     ledger.arrive()
   }

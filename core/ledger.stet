@@ -16,8 +16,14 @@ pub type Cargo = verified(Denomination) | doubtful(Tally) | unknown
 // `is_halted` says that the belt stopped with the piece still on the path, and hasn't run since.
 pub data Transit { source: Holder, destination: Destination, cargo: Cargo, is_halted: Bool = false }
 
+// A pick may bring nothing, but from `measuring` on there's a piece, even if no sensor shows it.
 // `flushing` is running out whatever is on the path, after the books have given up on it.
-pub type Movement = still | picking(Holder) | carrying(Transit) | flushing(Destination)
+pub type Movement =
+  | still
+  | picking(Holder)
+  | measuring(Holder)
+  | carrying(Transit)
+  | flushing(Destination)
 
 // What the reject box holds. If that isn't exact, it holds at least this.
 pub data Rejects { tally: Tally = Tally {}, is_exact: Bool = true }
@@ -102,7 +108,7 @@ spec fn worth_on_path(movement: Movement) -> Int {
 // The holder that's being picked from, unless the pick is known to have brought just one note.
 spec fn unchecked_source(movement: Movement) -> Holder? {
   match movement {
-    :picking(source) => source
+    :picking(source) | :measuring(source) => source
     :carrying(transit) if transit.cargo is not :verified(_) => transit.source
     else => none
   }
@@ -204,6 +210,11 @@ pub fn Ledger.abandon_pick(edit self) {
   @movement = :still
 }
 
+pub fn Ledger.begin_measuring(edit self) {
+  :picking(source) = @movement else panic("nothing was being picked")
+  @movement = :measuring(source)
+}
+
 // What the head made of a piece. A `doubtful` one is that many notes from the top of its pile.
 pub type Verdict = verified(Denomination) | doubtful(Size) | unknown
 
@@ -213,7 +224,7 @@ pub fn Ledger.depart(edit self, verdict: Verdict, destination: Destination) {
   claim @job.amount == old @job.amount
     or (verdict is :verified(note) and @job.amount == old @job.amount + note.value)
 
-  :picking(source) = @movement else panic("nothing was being picked")
+  :measuring(source) = @movement else panic("nothing was being measured")
   cargo: Cargo = match verdict {
     :verified(note) => {
       if @is_booked(source) {
@@ -245,7 +256,7 @@ pub fn Ledger.arrive(edit self) {
   (cargo, destination) = match @movement {
     :carrying(transit) => (transit.cargo, transit.destination)
     :flushing(destination) => (Cargo.unknown, destination)
-    :still | :picking(_) => panic("nothing was on its way")
+    :still | :picking(_) | :measuring(_) => panic("nothing was on its way")
   }
 
   // Some of what was flushed may have overshot.
@@ -339,7 +350,7 @@ fn Ledger.give_up_on_path(edit self) {
   @job.lose_track()
   match @movement {
     :still => @movement = :flushing(:reject_box)
-    :picking(source) => {
+    :picking(source) | :measuring(source) => {
       @lose_count(source)
       @movement = :flushing(@unknown_destination())
     }

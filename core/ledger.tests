@@ -13,6 +13,7 @@ fn stocked() -> Ledger {
 fn departed(verdict: Verdict, destination: Destination) -> Ledger {
   var ledger = stocked()
   ledger.begin_pick(first_store)
+  ledger.begin_measuring()
   ledger.depart(verdict, destination)
   ledger
 }
@@ -34,6 +35,7 @@ test "a verified note from the customer joins the deposit" {
   var ledger = stocked()
   ledger.begin_deposit()
   ledger.begin_pick(:slot)
+  ledger.begin_measuring()
   ledger.depart(:verified(ten), :holder(:drum))
   ledger.arrive()
   expect ledger.pile(:drum).notes == [ten]
@@ -86,6 +88,7 @@ test "a payout is complete only when its last verified note has arrived" {
   ledger.begin_payout(15)
   for note in [ten, five] {
     ledger.begin_pick(first_store)
+    ledger.begin_measuring()
     ledger.depart(:verified(note), :holder(:slot))
     expect not ledger.complete_payout()
     ledger.arrive()

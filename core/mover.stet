@@ -1,7 +1,8 @@
 // Moves one piece at a time, and saves each stage before the machine acts on it.
 //
-// A move has three saves: before the pick, after the measurement, and after the arrival. A piece
-// can't leave the path before the second, so a restart can always measure it again or carry it on.
+// A move has four saves: before the pick, once a piece is seen, after the measurement, and after
+// the arrival. A piece can't leave the path before the third, so a restart can always measure it
+// again or carry it on.
 import ../machine { Fault, Holder, Machine }
 import ../setup { Setup }
 import ./journal { Journal }
@@ -34,6 +35,7 @@ pub fn Mover.recover(edit self) {
   match @ledger.movement {
     :still => {}
     :picking(source) => _ = @finish_pick(source)
+    :measuring(source) => _ = @finish_measuring(source)
     :carrying(_) | :flushing(_) => @finish_delivery()
   }
 
@@ -60,12 +62,19 @@ pub fn Mover.move_from(edit self, source: Holder) -> Route? {
 }
 
 fn Mover.finish_pick(edit self, source: Holder) -> Route? {
-  reading = transport.measure(@setup) else {
+  if not transport.has_picked() {
     @ledger.abandon_pick()
     @save()
     return none
   }
 
+  @ledger.begin_measuring()
+  @save()
+  @finish_measuring(source)
+}
+
+fn Mover.finish_measuring(edit self, source: Holder) -> Route {
+  reading = transport.measure(@setup)
   route = routing.route(@setup, @ledger, source, reading)
   @ledger.depart(route.verdict, route.destination)
   @save()

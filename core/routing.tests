@@ -8,6 +8,7 @@ fn reading_of(note: Denomination, thickness: u16 = 100) -> Reading {
 
 fn move(edit ledger: Ledger, source: Holder, note: Denomination) -> Route {
   ledger.begin_pick(source)
+  ledger.begin_measuring()
   chosen = route(small_machine(), ledger, source, reading_of(note))
   ledger.depart(chosen.verdict, chosen.destination)
   ledger.arrive()

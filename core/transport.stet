@@ -61,17 +61,27 @@ fn Run.is_stalled(self) -> Bool {
 
 fn jam() -> Fault { :jammed(max(0, Int(sense().path.bit_width()) - 1)) }
 
-// Reversing a little often frees a note that has caught on something.
+// Reversing a little often frees a note that has caught on something. One that hasn't reached the
+// head may go behind the entry sensor.
 fn back_off() {
   var run = Run.start()
   for _ in 0..back_off_steps { _ = run.step(:back) }
 }
 
+// Runs the belt until a sensor is covered, for at most that many steps, and says whether one is.
+fn draw_out(most_steps: Int) -> Bool {
+  var run = Run.start()
+  while run.path == 0 and run.steps < most_steps { _ = run.step(:forward) }
+  run.path != 0
+}
+
+// Whether the pick brought anything.
+pub fn has_picked() -> Bool { draw_out(stall_steps) }
+
 // Measures the piece that was picked, wherever it has got to, and stops it short of the gates.
-// Returns none if the pick brought nothing.
-pub fn measure(setup: Setup) -> Reading? {
+pub fn measure(setup: Setup) -> Reading {
   // The books take a note that can be identified to be all that was picked.
-  claim if succeeds and result is some(:measured(profile)) and profile.identify(setup) is not none {
+  claim if succeeds and result is :measured(profile) and profile.identify(setup) is not none {
     last is_alone returned true
   }
 
@@ -79,8 +89,7 @@ pub fn measure(setup: Setup) -> Reading? {
   for attempt in 1..=attempts {
     rewind()
     match scan(setup, is_last_attempt: attempt == attempts) {
-      // Backing off can pull a note behind the entry sensor, so one that was seen is still there.
-      :nothing => if attempt == 1 { return none } else { fail jam() }
+      :out_of_sight => fail jam()
       :done(reading) => {
         is_note = reading is :measured(profile) and profile.identify(setup) is not none
         return if is_note and not is_alone() { :unreadable } else { reading }
@@ -106,7 +115,7 @@ fn rewind() {
   }
 }
 
-type Scan = nothing | done(Reading) | slipped | stalled
+type Scan = out_of_sight | done(Reading) | slipped | stalled
 
 // One end of the piece: the sensor that it should come to next, and the step of its last one.
 type Edge { next: u32, passed_at: Int = 0 }
@@ -149,7 +158,7 @@ fn scan(setup: Setup, is_last_attempt: Bool) -> Scan {
     }
   }
 
-  if front.next == entry_bit { :nothing } else { :stalled }
+  if front.next == entry_bit { :out_of_sight } else { :stalled }
 }
 
 // Runs a measured note on past the lookout sensor, and says whether nothing came after it.
@@ -172,7 +181,12 @@ fn is_alone() -> Bool {
 // show something other than what's expected, with the path as it is.
 pub fn deliver(setup: Setup, destination: Destination, expected: Expected) -> Bool {
   set_gates(setup, destination)
-  if expected is :anything { draw_out() }
+
+  // An attendant may have taken a note, and left its follower behind the entry sensor.
+  if expected is :anything {
+    _ = draw_out(max_length + length_tolerance + max_pick_gap + 1)
+  }
+
   exit_bit = u32(1) << match destination {
     :holder(holder) => holder.gate_sensor()
     :reject_box => first_gate_sensor + holders(setup.stores.size).size
@@ -189,18 +203,12 @@ pub fn deliver(setup: Setup, destination: Destination, expected: Expected) -> Bo
     }
 
     if run.path == 0 { return true }
-    back_off()
+
+    // A clear path is taken for an arrival, so the piece mustn't be backed out of sight.
+    if run.path >= head_bit { back_off() }
   }
 
   fail jam()
-}
-
-// An attendant may have taken a note, and left its follower behind the entry sensor.
-fn draw_out() {
-  var run = Run.start()
-  while run.path == 0 and run.steps <= max_length + length_tolerance + max_pick_gap {
-    _ = run.step(:forward)
-  }
 }
 
 fn is_plausible(path: u32, exit_bit: u32, expected: Expected) -> Bool {

@@ -18,7 +18,7 @@ fn picked(mishap: Mishap) -> Simulator {
 
 fn measured_length(mishap: Mishap) -> Int? {
   with Machine = picked(mishap) {
-    :measured(profile) = try measure(small_machine()) else return none
+    :measured(profile) = measure(small_machine()) else return none
     profile.length
   }
 }
@@ -43,13 +43,13 @@ test "the longest note stops short of the gates" {
   with Machine = edit machine {
     Machine.set_shutter(false)
     Machine.pick(:slot)
-    expect measure(setup) is some(:measured(_))
+    expect measure(setup) is :measured(_)
     expect Machine.sense().path == stop_bit
   }
 }
 
 test "a pick that brings nothing isn't a jam" with Machine = picked(:misfeed) {
-  expect measure(small_machine()) is none
+  expect not has_picked()
 }
 
 test "a note that's backed out of sight and sticks there isn't taken for an empty pick" {
