@@ -123,3 +123,13 @@ test "a note that's taken from the path while the power is off is never paid" {
     if cut == last_cut { expect job.phase == :ended(:paid) }
   }
 }
+
+test "a note that was being picked from a full store goes back to it" {
+  var rig = stocked([five, five, five, five])
+  rig.machine.cut_power_after(100)
+  expect rig.pay(20) fails Offline {}
+  rig.reboot()
+  expect rig.recover().phase == :ended(:not_paid)
+  expect rig.machine.reject_box.is_empty()
+  expect rig.pay(20).settled == 20
+}
