@@ -10,6 +10,21 @@ pub type Rejection = unrecognized | doubled | wont_feed | drum_full | stores_ful
 
 pub data Route { verdict: Verdict, destination: Destination, rejection: Rejection? = none }
 
+// Whether the store takes the note's value, and has a place for it now that it has left its source.
+spec fn can_take(
+  setup: Setup,
+  ledger: Ledger,
+  source: Holder,
+  store: Int,
+  note: Denomination,
+) -> Bool {
+  pile = ledger.piles[store + 2]
+  staying = pile.notes.size - if source.index() == store + 2 { 1 } else { 0 }
+  pile.is_counted
+    and staying < setup.stores[store].capacity
+    and setup.stores[store].values.has(note.value)
+}
+
 pub fn route(setup: Setup, ledger: Ledger, source: Holder, reading: Reading) -> Route {
   // Until a deposit is confirmed, no note goes anywhere but to the drum or back to the customer.
   claim if ledger.job.phase is :accepting { result.destination is :holder(:drum | :slot) }
@@ -38,6 +53,11 @@ pub fn route(setup: Setup, ledger: Ledger, source: Holder, reading: Reading) -> 
     ledger.piles[store + 2].is_counted
       and ledger.piles[store + 2].notes.size < setup.stores[store].capacity
       and setup.stores[store].values.has(note.value)
+  }
+
+  // A good note isn't thrown out while any store could keep it.
+  claim if result.destination is :reject_box and result.verdict is :verified(note) {
+    every store in 0..setup.stores.size { not can_take(setup, ledger, source, store, note) }
   }
 
   unusable = ledger.unknown_destination()

@@ -4,7 +4,7 @@ import random { Rng }
 import ../core/samples { random_machine, small_machine }
 import ../machine { Fault, Holder, Offline, holders, max_pick_gap }
 import ../recycler { Refusal }
-import ../setup { length_tolerance }
+import ../setup { Setup, length_tolerance }
 import ../simulator { Mishap, Note, Part }
 import ./rig { Rig, serials, value_of }
 
@@ -181,9 +181,19 @@ fn Shift.recover(edit self) {
   panic("the driver never recovered")
 }
 
+// Whether two stores share a value, and each takes one that the other doesn't. A note may then take
+// the only place that another could have had, as NOTES.md says.
+fn has_rival_stores(setup: Setup) -> Bool {
+  setup.stores.any(one => setup.stores.any(other => {
+    shared = one.values.count(value => other.values.has(value))
+    0 < shared < min(one.values.size, other.values.size)
+  }))
+}
+
 fn Shift.judge(edit self) {
   @take_notes()
   if @is_calm { @rig.expect_exact() } else { @rig.expect_honest() }
+  if @is_calm and not has_rival_stores(@rig.setup) { expect @rig.machine.reject_box.is_empty() }
   job = @rig.driver.job()
   expect not (@is_calm and job.has_lost_track)
   if job.number > @last_job and job.phase is :ended(ending) {
@@ -259,7 +269,9 @@ test "that holds for any currency and any stores" (seed: u32) {
 }
 
 // A driver that doubted every count, or refused every payout, would pass the two above.
-test "in a calm shift no count is doubted, and no payout that can be made is refused" (seed: u32) {
+test "in a calm shift no count is doubted, no note is wasted and no good payout is refused" (
+  seed: u32,
+) {
   set_time_limit(120s)
   var rng = random.new(seed)
   rig = Rig(1000, random_machine(edit rng))
