@@ -50,9 +50,7 @@ pub fn route(setup: Setup, ledger: Ledger, source: Holder, reading: Reading) -> 
   // No holder is sent more than the books say it has room for, or a value that it doesn't take.
   claim if result.destination is :holder(:drum) { ledger.piles[1].notes.size < setup.bundle }
   claim if result.destination is :holder(:store(store)) and result.verdict is :verified(note) {
-    ledger.piles[store + 2].is_counted
-      and ledger.piles[store + 2].notes.size < setup.stores[store].capacity
-      and setup.stores[store].values.has(note.value)
+    can_take(setup, ledger, source, store, note)
   }
 
   // A good note isn't thrown out while any store could keep it.
@@ -71,7 +69,7 @@ pub fn route(setup: Setup, ledger: Ledger, source: Holder, reading: Reading) -> 
   destination: Destination = match ledger.job.phase {
     :accepting | :returning | :gathering => :holder(:slot)
     :storing | :withdrawing | :presenting | :unused | :ended(_) => {
-      if home(setup, free_room(setup, ledger), note) is some(store) {
+      if home(setup, free_room(setup, ledger, source), note) is some(store) {
         :holder(:store(store))
       } else {
         :reject_box
@@ -104,7 +102,7 @@ fn handed_back(rejection: Rejection) -> Route {
 
 // Whether each note would find a store, as they come off the drum.
 fn can_store(setup: Setup, ledger: Ledger, drum: [Denomination]) -> Bool {
-  var room = free_room(setup, ledger)
+  var room = free_room(setup, ledger, :drum)
   for note in reverse drum {
     store = home(setup, room, note) else return false
     room[store] -= 1
@@ -113,16 +111,22 @@ fn can_store(setup: Setup, ledger: Ledger, drum: [Denomination]) -> Bool {
   true
 }
 
-// A store that has lost its count takes no more notes.
-fn free_room(setup: Setup, ledger: Ledger) -> List<Int> {
+// Each store's room for a note from the source, whose pile still lists it. A store that has lost
+// its count takes no more notes.
+fn free_room(setup: Setup, ledger: Ledger, source: Holder) -> List<Int> {
   List.filled_by(setup.stores.size, store => {
     pile = ledger.pile(:store(store))
-    if pile.is_counted { setup.capacity(:store(store)) - pile.notes.size } else { 0 }
+    vacated = if source == :store(store) { 1 } else { 0 }
+    if pile.is_counted { setup.capacity(:store(store)) - pile.notes.size + vacated } else { 0 }
   })
 }
 
 // Prefers the store that takes the fewest denominations, since a mixed one buries its notes.
 fn home(setup: Setup, room: [Int], note: Denomination) -> Int? {
+  claim if result is none {
+    every i in 0..setup.stores.size { room[i] <= 0 or not setup.stores[i].values.has(note.value) }
+  }
+
   var best: Int? = none
   for i, store in setup.stores {
     if room[i] <= 0 or not store.values.has(note.value) { continue }
