@@ -58,6 +58,7 @@ pub type Simulator {
   // Counts the calls to the ports. A write counts twice, so that the power can fail inside it.
   pub readonly operations: Size = 0,
   power_fails_at: Size? = none,
+  cover_opens_at: Size? = none,
   notes_printed: Size = 0,
 }
 
@@ -118,7 +119,15 @@ pub fn Simulator.cut_power_after(edit self, operations: Size) {
 
 pub fn Simulator.restore_power(edit self) { @power_fails_at = none }
 
-pub fn Simulator.open_cover(edit self) { @cover = :open }
+pub fn Simulator.open_cover(edit self) {
+  @cover = :open
+  @cover_opens_at = none
+}
+
+// Has the cover opened in the middle of a call, once this many more operations have been done.
+pub fn Simulator.open_cover_after(edit self, operations: Size) {
+  @cover_opens_at = @operations + operations
+}
 
 pub fn Simulator.close_cover(edit self) {
   if @cover is :open { @cover = :was_opened }
@@ -161,8 +170,8 @@ pub Simulator is Machine {
   }
 
   fn step(edit self, direction: Direction) -> Senses {
-    @draw_power()
     if @cover is :open { panic("the belt ran with the cover open") }
+    @draw_power()
     if @grips(direction) { @move_sheets(direction) }
     @senses()
   }
@@ -230,6 +239,7 @@ pub Simulator is Memory {
 
 fn Simulator.draw_power(edit self) {
   if @power_fails_at == @operations { fail Offline {} }
+  if @cover_opens_at == @operations { @open_cover() }
   @operations += 1
 }
 

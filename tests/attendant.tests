@@ -1,8 +1,8 @@
 import ../core/samples { fifty, five, ten, twenty }
 import ../machine { Fault, Machine }
 import ../recycler { Job, Pile, Refusal }
-import ../simulator { Mishap }
-import ./rig { Rig, serials, stocked }
+import ../simulator { Mishap, Note }
+import ./rig { Call, Rig, serials, stocked, value_of }
 
 test "a note that's taken out of a jam isn't counted as paid" {
   var rig = stocked([five, ten])
@@ -73,6 +73,39 @@ test "a deposit can't be confirmed once the cover has been open" {
   expect rig.recover().phase == :ended(:returned)
   expect rig.machine.take_notes() == notes
   rig.expect_exact()
+}
+
+test "each outcome is true, at whatever point of a call the cover is opened" {
+  set_time_limit(120s)
+  call = each(Call.all)
+  is_path_cleared = each(false, true)
+  var start = stocked([five, five]), own = List<Note>()
+  if call is not :pay { own = start.offer([ten]) }
+  if call is :accept { own.push(start.insert(twenty)) }
+
+  var operations = 0
+  loop {
+    var trial = start.duplicate(), has_finished = true
+    trial.machine.open_cover_after(operations)
+    trial.make(call) catch Fault(:cover_opened) { has_finished = false }
+    if has_finished { break }
+
+    if is_path_cleared { _ = trial.machine.clear_path() }
+    trial.machine.close_cover()
+    job = trial.recover()
+    trial.expect_honest()
+    received = trial.machine.take_notes()
+    expect value_of(received) >= trial.driver.counts().totals.returned
+    match job.phase {
+      :ended(:returned) => expect job.has_lost_track or serials(received) == serials(own)
+      :ended(:paid) => expect value_of(received) == 10
+      else => expect job.phase.is_idle() and received.is_empty()
+    }
+
+    operations += 1
+  }
+
+  expect operations > 700  // Each of the calls runs the belt further than this.
 }
 
 test "a payout that a stuck shutter hides isn't paid" {

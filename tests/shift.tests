@@ -237,6 +237,7 @@ fn Shift.run(edit self, turns: Size) {
     @rig.machine.plan_picks(List.filled_by(12, _ => @mishaps()))
     @maybe_stick()
     @maybe_cut_power()
+    if not @is_calm and @rng.below(20) == 0 { @rig.machine.open_cover_after(@rng.below(3000)) }
     @act() catch failure {
       match failure {
         Refusal(refusal) => {
