@@ -40,6 +40,11 @@ pub fn Profile.identify(self, setup: Setup) -> Denomination? {
     setup.denominations.has(note) and (note.length - @length).abs() <= 2
   }
 
+  // A piece isn't taken for a note if any part of it is too thin or too thick.
+  claim if result is not none {
+    9 * setup.thickness <= 10 * Int(@thinnest) and 10 * Int(@thickest) <= 11 * setup.thickness
+  }
+
   // Two notes together are never taken for one, even if both are thin.
   claim if 10 * Int(@thickest) >= 18 * setup.thickness { result is none }
 

@@ -302,7 +302,7 @@ pub fn Ledger.lose_track(edit self) {
 // Brings saved books up to date with what the sensors show after an interruption.
 pub fn Ledger.resume(edit self, senses: Senses) {
   // An interrupted payout counts as paid exactly when its shutter had opened.
-  claim if (old @job.phase).is_payout() {
+  claim if old @job.phase is :gathering | :presenting | :withdrawing {
     is_shown = old @job.phase is :presenting and senses.is_shutter_open
     @job.phase == if is_shown { :ended(:paid) } else { :withdrawing }
   }

@@ -172,7 +172,7 @@ pub fn close_shutter() {
 // This is the only function that opens the shutter.
 pub fn open_shutter(ledger: Ledger) {
   // During a payout, the slot's verified notes total the amount, and no other is in it or coming.
-  proved require if ledger.job.phase.is_payout() {
+  proved require if ledger.job.phase is :gathering | :presenting | :withdrawing {
     ledger.job.phase is :presenting
       and ledger.movement is :still
       and ledger.piles[0].is_counted

@@ -33,7 +33,8 @@ pub fn route(setup: Setup, ledger: Ledger, source: Holder, reading: Reading) -> 
   }
 
   // A note joins a payout only if the head and the books agree on what it is.
-  claim if ledger.job.phase.is_payout() and result.destination is :holder(:slot) {
+  claim if ledger.job.phase is :gathering | :presenting | :withdrawing
+      and result.destination is :holder(:slot) {
     result.verdict is :verified(note)
       and reading is :measured(profile)
       and profile.identify(setup) == note
