@@ -62,6 +62,10 @@ pub fn Mover.move_from(edit self, source: Holder) -> Route? {
 }
 
 fn Mover.finish_pick(edit self, source: Holder) -> Route? {
+  claim if old @ledger.movement is :picking(:drum | :store(_)) {
+    @ledger.job.amount == old @ledger.job.amount
+  }
+
   if not transport.has_picked() {
     @ledger.abandon_pick()
     @save()
@@ -74,6 +78,10 @@ fn Mover.finish_pick(edit self, source: Holder) -> Route? {
 }
 
 fn Mover.finish_measuring(edit self, source: Holder) -> Route {
+  claim if old @ledger.movement is :measuring(:drum | :store(_)) {
+    @ledger.job.amount == old @ledger.job.amount
+  }
+
   reading = transport.measure(@setup)
   route = routing.route(@setup, @ledger, source, reading)
   @ledger.depart(route.verdict, route.destination)
