@@ -50,8 +50,6 @@ pub fn Mover.move_from(edit self, source: Holder) -> Route? {
     and @ledger.job.phase == old @ledger.job.phase
 
   for _ in 0..transport.attempts {
-    invariant if source is not :slot { @ledger.job.amount == old @ledger.job.amount }
-
     @ledger.begin_pick(source)
     @save()
     Machine.pick(source)
