@@ -40,6 +40,16 @@ test "a bad note is handed back" {
   rig.expect_exact()
 }
 
+test "a piece that's just too short passes if it slips a millimeter" {
+  var rig = Rig()
+  rig.machine.insert(Note { ..rig.machine.print(ten), length: 125 })
+  expect rig.accept() == :handed_back(:unrecognized)
+
+  // A slip further on would delay both of its ends, and it would be measured again.
+  rig.machine.plan_mishaps([:slip(110, 1)])
+  expect rig.accept() == :accepted(10)
+}
+
 test "a scrap that's too short to grip stays in the slot" {
   var rig = Rig()
   rig.machine.insert(Note { ..rig.machine.print(ten), length: 64 })
