@@ -99,7 +99,14 @@ test "the largest record fits" {
     }),
     rejects: Rejects { tally },
     totals: Totals { accepted: most, returned: most, paid: most, collected: most, uncertain: most },
-    job: Job { number: most, phase: :ended(:not_paid), amount: most, settled: most },
+    job: Job {
+      number: most,
+      phase: :ended(:not_paid),
+      amount: most,
+      settled: most,
+      price: most,
+      change: most,
+    },
   }
 
   expect framed(record).size <= copy_size

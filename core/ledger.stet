@@ -1,7 +1,7 @@
 // The books: which notes are in each holder, what's on the path, and how far the job has got.
 import ../machine { Destination, Holder, Senses, holders, max_stores }
 import ../setup { Denomination }
-import ./job { Job }
+import ./job { Job, Phase }
 
 pub data Tally { notes: Size = 0, value: Size = 0 }
 
@@ -58,13 +58,27 @@ pub type Ledger {
       + @totals.collected
       + @totals.uncertain
   // A payout that's being presented is exact, even in books that were read back after a restart.
+  // So is a sale's change, and the whole deposit is then on the drum.
   claim if @job.phase is :presenting {
-    @movement is :still and @piles[0].is_counted and worth(@piles[0].notes) == @job.amount
+    @movement is :still
+      and @piles[0].is_counted
+      and if @job.price is some(price) {
+        worth(@piles[0].notes) == @job.amount - price
+          and @piles[1].is_counted
+          and worth(@piles[1].notes) == @job.amount
+      } else {
+        worth(@piles[0].notes) == @job.amount
+      }
   }
-  // Nothing is counted as paid but the amount of a payout that was being presented.
+  // Nothing is counted as paid but a payout or a sale's change that was being presented. The change
+  // is counted in the same step that credits the price.
   claim every method {
     if old @job.phase is :presenting and @job.phase is :ended(:paid) {
       @totals.paid == old @totals.paid + old @job.amount and @job.settled == old @job.amount
+    } else if old @job.phase is :presenting and @job.phase is :storing {
+      old @job.price == @job.settled
+        and @job.change == old @job.amount - @job.settled
+        and @totals.paid == old @totals.paid + @job.change
     } else {
       @totals.paid == old @totals.paid
     }
@@ -88,7 +102,10 @@ pub fn Ledger.restore(
   if inside + gone != totals.accepted { return none }
   if job.phase is :presenting {
     if movement is not :still or not piles[0].is_counted { return none }
-    if piles[0].value() != job.amount { return none }
+    if piles[0].value() != job.amount_due() { return none }
+    if job.price is not none and not (piles[1].is_counted and piles[1].value() == job.amount) {
+      return none
+    }
   }
 
   Ledger { piles, movement, rejects, totals, job }
@@ -161,11 +178,20 @@ pub fn Ledger.begin_payout(edit self, amount: Size) {
   @job = Job { number: @job.number + 1, phase: :gathering, amount }
 }
 
+// Starts on the change. If none is due, the sale is made here.
+pub fn Ledger.begin_sale(edit self, price: Size) {
+  require @job.phase is :accepting, price <= @job.amount
+
+  @job.price = price
+  if price < @job.amount { @job.phase = :gathering } else { @confirm_deposit() }
+}
+
 // Moves on to presenting the payout if it's all in the slot, and says whether it did.
 pub fn Ledger.complete_payout(edit self) -> Bool {
   require @job.phase is :gathering
 
-  if not @holds_exactly(:slot, @job.amount) { return false }
+  if not @holds_exactly(:slot, @job.amount_due()) { return false }
+  if @job.price is not none and not @holds_exactly(:drum, @job.amount) { return false }
   @job.phase = :presenting
   true
 }
@@ -176,21 +202,32 @@ pub fn Ledger.abandon_payout(edit self) {
   @job.phase = :withdrawing
 }
 
-// Ends a job whose last step is done: the shutter has opened, or the drum or the slot is empty.
-pub fn Ledger.end_job(edit self) {
+// Ends a phase whose last step is done: the shutter has opened, or the drum or the slot is empty.
+pub fn Ledger.end_phase(edit self) {
   require @movement is :still
 
   match @job.phase {
-    :storing => @job.phase = :ended(:credited)
+    :storing => @job.phase = :ended(if @job.is_sold() { :sold } else { :credited })
     :returning => @job.phase = :ended(:returned)
     :presenting => {
-      @job.phase = :ended(:paid)
-      @job.settled = replace(edit @piles[Holder.slot.index()], Pile {}).value()
-      @totals.paid += @job.settled
+      shown = replace(edit @piles[Holder.slot.index()], Pile {}).value()
+      @totals.paid += shown
+      @job = if @job.price is some(price) {
+        Job { ..@job, phase: :storing, settled: price, change: shown }
+      } else {
+        Job { ..@job, phase: :ended(:paid), settled: shown }
+      }
     }
-    :withdrawing if @holds_exactly(:slot, 0) => @job.phase = :ended(:not_paid)
-    :withdrawing | :accepting | :gathering | :unused | :ended(_) => panic("the job can't end here")
+    :withdrawing if @holds_exactly(:slot, 0) => {
+      @job = Job { ..@job, phase: after_withdrawal(@job), price: none, must_return: false }
+    }
+    :withdrawing | :accepting | :gathering | :unused | :ended(_) => panic("it can't end here")
   }
+}
+
+fn after_withdrawal(current: Job) -> Phase {
+  if current.price is none { return :ended(:not_paid) }
+  if current.must_return or current.has_lost_track { :returning } else { :accepting }
 }
 
 // Whether the holder's verified notes make the amount, with no others in it or on their way.
@@ -301,17 +338,18 @@ pub fn Ledger.lose_track(edit self) {
 
 // Brings saved books up to date with what the sensors show after an interruption.
 pub fn Ledger.resume(edit self, senses: Senses) {
-  // An interrupted payout counts as paid exactly when its shutter had opened.
+  // An interrupted payout counts as paid, and a sale as made, exactly when its shutter had opened.
   claim if old @job.phase is :gathering | :presenting | :withdrawing {
     is_shown = old @job.phase is :presenting and senses.is_shutter_open
-    @job.phase == if is_shown { :ended(:paid) } else { :withdrawing }
+    made: Phase = if old @job.price is none { :ended(:paid) } else { :storing }
+    @job.phase == if is_shown { made } else { :withdrawing }
   }
 
   claim if senses.cover is not :closed { Ledger.disturb called }
 
   // The shutter is closed before a payout starts, and only presenting it opens the shutter again.
   if @job.phase is :presenting and senses.is_shutter_open {
-    @end_job()
+    @end_phase()
   } else if @job.phase is :gathering | :presenting {
     @abandon_payout()
   }
@@ -319,6 +357,7 @@ pub fn Ledger.resume(edit self, senses: Senses) {
   if senses.cover is not :closed {
     // Nobody can vouch for a drum that has been open to a hand.
     if @job.phase is :accepting { @cancel_deposit() }
+    if @job.phase is :withdrawing and @job.price is not none { @job.must_return = true }
     @disturb(senses.path == 0)
     @reconcile(senses, true)
   } else if @movement is :still {

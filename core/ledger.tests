@@ -1,4 +1,5 @@
-import ./samples { five, ten }
+import ../machine { Cover }
+import ./samples { five, ten, twenty }
 
 const first_store = Holder.store(0)
 
@@ -95,9 +96,65 @@ test "a payout is complete only when its last verified note has arrived" {
   }
 
   expect ledger.complete_payout()
-  ledger.end_job()
+  ledger.end_phase()
   expect ledger.job == Job { number: 1, phase: :ended(:paid), amount: 15, settled: 15 }
   expect ledger.totals.paid == 15
+}
+
+// Returns books in which a twenty is being sold for ten, and the change is in the slot.
+fn with_change_gathered() -> Ledger {
+  var ledger = stocked()
+  ledger.begin_deposit()
+  ledger.move(:slot, twenty, :drum)
+  ledger.begin_sale(10)
+  ledger.move(first_store, ten, :slot)
+  ledger
+}
+
+fn Ledger.move(edit self, source: Holder, note: Denomination, destination: Holder) {
+  @begin_pick(source)
+  @begin_measuring()
+  @depart(:verified(note), :holder(destination))
+  @arrive()
+}
+
+test "a sale is credited and its change is paid in one step" {
+  var ledger = with_change_gathered()
+  expect ledger.complete_payout()
+  expect not ledger.job.is_sold() and ledger.job.settled == 0 and ledger.totals.paid == 0
+  ledger.end_phase()
+  expect ledger.job.is_sold() and ledger.job.settled == 10 and ledger.totals.paid == 10
+
+  ledger.move(:drum, twenty, first_store)
+  ledger.end_phase()
+  expect ledger.job
+    == Job { number: 1, phase: :ended(:sold), amount: 20, settled: 10, price: 10, change: 10 }
+  expect ledger.totals.paid == 10
+}
+
+test "a sale isn't made if the deposit has gone from the drum" {
+  var ledger = with_change_gathered()
+  ledger.reconcile(senses_with(0b101), false)
+  expect not ledger.complete_payout()
+}
+
+test "an unmade sale leaves its deposit open, unless the cover was opened before it was undone" {
+  (cover, phase) = each((Cover.closed, Phase.accepting), (Cover.was_opened, Phase.returning))
+  var ledger = with_change_gathered()
+  ledger.resume(Senses { ..senses_with(0b111), cover })
+  ledger.resume(senses_with(0b111))
+  ledger.move(:slot, ten, first_store)
+  ledger.end_phase()
+  expect ledger.job == Job { number: 1, phase, amount: 20 }
+}
+
+test "saved books that present a wrong sale aren't read back" {
+  price: Size = each(0, 10, 15)
+  held = each(ten, twenty)
+  piles = [Pile { notes: [ten] }, Pile { notes: [held] }]
+  job = Job { number: 1, phase: :presenting, amount: 20, price }
+  restored = Ledger.restore(piles, :still, Rejects {}, Totals { accepted: 10 + held.value }, job)
+  expect (restored is not none) == (price == 10 and held == twenty)
 }
 
 test "saved books that present a wrong payout aren't read back" {

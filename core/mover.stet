@@ -163,7 +163,7 @@ pub fn Mover.settle(edit self) {
 fn Mover.end_by_draining(edit self, source: Holder) {
   @drain(source)
   @ledger.reconcile(transport.sense(), false)
-  @ledger.end_job()
+  @ledger.end_phase()
   @save()
 }
 

@@ -55,7 +55,7 @@ pub fn run(edit state: Mover, amount: Size) -> Bool {
   // After this save, the shutter's own position says whether the customer was paid.
   state.save()
   mover.open_shutter(state.ledger)
-  state.ledger.end_job()
+  state.ledger.end_phase()
   state.save()
   true
 }

@@ -208,6 +208,7 @@ fn Shift.judge(edit self) {
       }
       :not_paid => expect job.settled == 0 and value_of(@given) == 0
       :credited => expect job.settled == value_of(@given) and job.settled == job.amount
+      :sold => panic("no sale was asked for")
       :returned => {
         expect job.has_lost_track or (@given.is_empty() and job.settled == job.amount)
         expect job.settled <= job.amount
