@@ -37,6 +37,7 @@ pub type Refusal =
   | slot_occupied
   | box_full
   | no_change
+  | price_above_total
 
 Refusal is Shown {
   fn text(self) -> Text {
@@ -48,6 +49,7 @@ Refusal is Shown {
       :slot_occupied => "the notes in the slot have to be taken first"
       :no_change => "the stores can't make that amount"
       :box_full => "the reject box has to be emptied first"
+      :price_above_total => "the price is above the deposit's total"
     }
   }
 }
@@ -55,6 +57,10 @@ Refusal is Shown {
 // What became of the top note in the slot. If the driver loses track of it, the whole deposit is
 // returned.
 pub type Intake = slot_empty | accepted(Value) | handed_back(Rejection) | deposit_returned
+
+// How a sale ended its deposit. If the change can't be completed and the driver has lost track of a
+// note, nothing is credited and the deposit is returned.
+pub type Sale = made(Job) | deposit_returned(Job)
 
 pub data Counts { drum: Pile, stores: List<Pile>, rejects: Rejects, totals: Totals }
 
@@ -115,7 +121,7 @@ pub fn Driver.counts(self) -> Counts {
 spec fn Driver.total_paid(self) -> Int { @mover.ledger.totals.paid }
 
 // Takes the top note from the slot onto the drum, or hands it back. Either way, that opens a
-// deposit if there isn't one, and it stays open until it's confirmed or canceled.
+// deposit if there isn't one, and it stays open until it's confirmed, canceled or sold.
 pub fn Driver.accept(edit self) -> Intake fails Refusal | machine.Fault | machine.Offline
     uses machine.Machine, machine.Memory {
   claim @total_paid() == (old self).total_paid()
@@ -183,6 +189,44 @@ pub fn Driver.pay(edit self, amount: Size) -> Job fails Refusal | machine.Fault 
 
   @check_ready()
   if not @job().phase.is_idle() { fail Refusal.deposit_open }
+  @prepare_payout(amount)
+  @mover.ledger.begin_payout(amount)
+  if not payout.run(edit @mover) {
+    @settle()
+    fail Refusal.no_change
+  }
+
+  @is_ready = true
+  @job()
+}
+
+// Credits the price out of the open deposit and presents the rest as change, or does neither. The
+// change comes from the stores. After a `Refusal` the deposit is still open, but after any other
+// failure only `recover` can say whether the sale was made.
+pub fn Driver.sell(edit self, price: Size) -> Sale fails Refusal | machine.Fault | machine.Offline
+    uses machine.Machine, machine.Memory {
+  @start_closing_deposit()
+  @prepare_change(price) catch Refusal(refusal) {
+    @is_ready = true
+    fail refusal
+  }
+
+  @mover.ledger.begin_sale(price)
+  if @job().is_sold() { @mover.save() } else { _ = payout.run(edit @mover) }
+  @settle()
+
+  if @job().phase is :accepting { fail Refusal.no_change }
+  if @job().is_sold() { :made(@job()) } else { :deposit_returned(@job()) }
+}
+
+fn Driver.prepare_change(edit self, price: Size) {
+  total = @job().amount
+  if price > total { fail Refusal.price_above_total }
+  if price < total { @prepare_payout(total - price) }
+}
+
+// Closes the shutter on an empty slot, unless a payout of the amount has to be refused.
+fn Driver.prepare_payout(edit self, amount: Size) {
   if transport.sense().is_box_full { fail Refusal.box_full }
   if not @can_pay(amount) { fail Refusal.no_change }
 
@@ -193,14 +237,6 @@ pub fn Driver.pay(edit self, amount: Size) -> Job fails Refusal | machine.Fault 
     @settle()
     fail Refusal.slot_occupied
   }
-
-  if not payout.run(edit @mover, amount) {
-    @settle()
-    fail Refusal.no_change
-  }
-
-  @is_ready = true
-  @job()
 }
 
 fn Driver.start_closing_deposit(edit self) {

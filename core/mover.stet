@@ -31,7 +31,7 @@ pub fn Mover.recover(edit self) {
   @save()
   if senses.cover is :was_opened { Machine.reset_cover_latch() }
 
-  if @ledger.movement is not :still { close_shutter() }
+  if @ledger.movement is not :still { @close_unless_sold() }
   match @ledger.movement {
     :still => {}
     :picking(source) => _ = @finish_pick(source)
@@ -134,7 +134,7 @@ fn Mover.drain(edit self, source: Holder) {
 
   while transport.sense().has_notes(source) {
     if @ledger.unknown_destination() is :reject_box { check_box() }
-    close_shutter()
+    @close_unless_sold()
     _ = @move_from(source) else fail Fault.feeder_stuck(source)
   }
 }
@@ -143,6 +143,8 @@ fn Mover.drain(edit self, source: Holder) {
 pub fn Mover.settle(edit self) {
   claim @ledger.totals.paid == old @ledger.totals.paid
 
+  // An unmade sale's change has to be out of the slot before its deposit can go there.
+  if @ledger.job.phase is :withdrawing { @end_by_draining(:slot) }
   if @ledger.job.phase is :accepting and @ledger.job.has_lost_track {
     @ledger.cancel_deposit()
     @save()
@@ -150,9 +152,9 @@ pub fn Mover.settle(edit self) {
 
   match @ledger.job.phase {
     :storing | :returning => @end_by_draining(:drum)
-    :withdrawing => @end_by_draining(:slot)
     :accepting | :unused | :ended(_) => {}
-    :gathering | :presenting => panic("a payout has to be presented or abandoned first")
+    :gathering | :presenting | :withdrawing =>
+      panic("a payout has to be presented or withdrawn first")
   }
 
   // Anything that's on the drum now belongs to no deposit, and mustn't join the next one.
@@ -167,6 +169,11 @@ fn Mover.end_by_draining(edit self, source: Holder) {
   @save()
 }
 
+// A sale's change may still be in the slot, and nothing goes to or from there once it's made.
+fn Mover.close_unless_sold(self) {
+  if not @ledger.job.is_sold() { close_shutter() }
+}
+
 pub fn close_shutter() {
   claim before Machine.set_shutter(is_open) { not is_open }
 
@@ -178,11 +185,12 @@ pub fn close_shutter() {
 // This is the only function that opens the shutter.
 pub fn open_shutter(ledger: Ledger) {
   // During a payout, the slot's verified notes total the amount, and no other is in it or coming.
+  // In a sale, they total the deposit less the price.
   proved require if ledger.job.phase is :gathering | :presenting | :withdrawing {
     ledger.job.phase is :presenting
       and ledger.movement is :still
       and ledger.piles[0].is_counted
-      and worth(ledger.piles[0].notes) == ledger.job.amount
+      and worth(ledger.piles[0].notes) == ledger.job.amount - (ledger.job.price else 0)
   }
 
   Machine.set_shutter(true)

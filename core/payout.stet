@@ -1,4 +1,4 @@
-// Gathers a payout behind the closed shutter, and presents it once it's exact.
+// Gathers a payout or a sale's change behind the closed shutter, and presents it once it's exact.
 import ../machine { StoreIndex }
 import ../setup { Denomination }
 import ./change
@@ -27,9 +27,13 @@ pub fn is_possible(state: Mover, amount: Size) -> Bool {
   change.plan(stacks(state, []), amount, state.setup.bundle) is not none
 }
 
-// Returns whether the payout was presented. If it wasn't, its notes still have to be put back.
-pub fn run(edit state: Mover, amount: Size) -> Bool {
-  claim if succeeds and result {
+// Gathers what the job has due, and returns whether it was presented. If it wasn't, its notes still
+// have to be put back.
+pub fn run(edit state: Mover) -> Bool {
+  spec asked = old state.ledger.job
+  spec amount = asked.amount - (asked.price else 0)
+
+  claim if succeeds and result and asked.price is none {
     state.ledger.job.phase is :ended(:paid) and state.ledger.job.settled == amount
   }
 
@@ -39,7 +43,6 @@ pub fn run(edit state: Mover, amount: Size) -> Bool {
 
   claim if succeeds and not result { last next_store returned none }
 
-  state.ledger.begin_payout(amount)
   var stuck = List<StoreIndex>()
   while not state.ledger.complete_payout() {
     store = next_store(state, stuck) else {
@@ -63,7 +66,7 @@ pub fn run(edit state: Mover, amount: Size) -> Bool {
 // The rest is planned afresh for each note, since a doubtful one changes what the stores can reach.
 fn next_store(state: Mover, stuck: [StoreIndex]) -> StoreIndex? {
   spec slot = state.ledger.piles[0]
-  spec owed = state.ledger.job.amount - worth(slot.notes)
+  spec owed = state.ledger.job.amount - (state.ledger.job.price else 0) - worth(slot.notes)
 
   // A payout is given up only if the slot is in doubt, or the rest can't be made.
   claim if slot.is_counted and owed > 0 {
@@ -72,7 +75,7 @@ fn next_store(state: Mover, stuck: [StoreIndex]) -> StoreIndex? {
 
   gathered = state.ledger.pile(:slot)
   if not gathered.is_counted { return none }
-  rest = state.ledger.job.amount - gathered.value()
+  rest = state.ledger.job.amount_due() - gathered.value()
   depths = try change.plan(stacks(state, stuck), rest, state.setup.bundle - gathered.notes.size)
   try depths.find_where(depth => depth > 0)
 }

@@ -1,7 +1,7 @@
 // A driver on a simulated machine, and the checks that compare its books with where the notes are.
 import ../core/samples { small_machine }
 import ../machine { Holder, Machine, Memory }
-import ../recycler { Driver, Intake, Job, Pile }
+import ../recycler { Driver, Intake, Job, Pile, Sale }
 import ../setup { Denomination, Setup }
 import ../simulator { Note, Simulator }
 
@@ -14,8 +14,12 @@ pub fn Rig.new(box_capacity: Size = 100, setup: Setup = small_machine()) -> Rig 
 }
 
 // Returns a rig whose stores have been filled by depositing the notes one by one.
-pub fn stocked(notes: [Denomination], box_capacity: Size = 100) -> Rig {
-  var rig = Rig(box_capacity)
+pub fn stocked(
+  notes: [Denomination],
+  box_capacity: Size = 100,
+  setup: Setup = small_machine(),
+) -> Rig {
+  var rig = Rig(box_capacity, setup)
   for note in notes {
     _ = rig.offer([note])
     _ = rig.confirm()
@@ -38,6 +42,10 @@ pub fn Rig.cancel(edit self) -> Job {
 
 pub fn Rig.pay(edit self, amount: Size) -> Job {
   with Machine, Memory = edit @machine { @driver.pay(amount) }
+}
+
+pub fn Rig.sell(edit self, price: Size) -> Sale {
+  with Machine, Memory = edit @machine { @driver.sell(price) }
 }
 
 pub fn Rig.recover(edit self) -> Job {

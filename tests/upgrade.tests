@@ -15,7 +15,7 @@ fn Rig.boot_from(edit self, record: Str, cells: Str) {
   @reboot()
 }
 
-test "an open deposit is still open" {
+test "an open deposit is still open, and can be sold" {
   var rig = stocked([five, ten])
   _ = rig.offer([twenty])
   rig.boot_from(
@@ -25,6 +25,7 @@ test "an open deposit is still open" {
   )
 
   expect rig.recover() == Job { number: 3, phase: :accepting, amount: 20 }
+  expect rig.sell(5) is :made(Job { number: 3, settled: 5, change: 15, .. })
   rig.expect_exact()
 }
 
