@@ -200,6 +200,14 @@ pub fn Driver.pay(edit self, amount: Size) -> Job fails Refusal | machine.Fault 
   @job()
 }
 
+// The lowest price, at or above this one, for which the books show change from the open deposit.
+// Returns none if no deposit is open, or the price is above its total.
+pub fn Driver.offer(self, price: Size) -> Size? {
+  total = @job().amount
+  if @job().phase is not :accepting or price > total { return none }
+  total - payout.largest_possible(@mover, total - price)
+}
+
 // Credits the price out of the open deposit and presents the rest as change, or does neither. The
 // change comes from the stores. After a `Refusal` the deposit is still open, but after any other
 // failure only `recover` can say whether the sale was made.

@@ -65,6 +65,19 @@ pub fn plan(stacks: [[Denomination]], amount: Size, limit: NoteLimit) -> List<Si
   depths
 }
 
+// Returns the largest amount up to `ceiling` that has a plan. One table answers for every amount.
+pub fn largest_amount(stacks: [[Denomination]], ceiling: Size, limit: NoteLimit) -> Size {
+  require stacks.size <= max_stores
+
+  (unit, largest) = unit_and_largest(stacks, limit)
+  if largest == 0 { return 0 }
+
+  var units = min(ceiling, largest * limit) / unit
+  rows = fill_table(stacks, limit, unit, units)
+  while rows[stacks.size][units] > limit { units -= 1 }
+  units * unit
+}
+
 // Returns the greatest common divisor of the values that are within reach, and the largest.
 fn unit_and_largest(stacks: [[Denomination]], limit: NoteLimit) -> (Int, Int) {
   claim 0 <= result.1 <= 0xffff_ffff and bounds_all(result.1, stacks, limit)

@@ -2,11 +2,20 @@ fn stack_of(values: [Int]) -> List<Denomination> {
   values.map(value => Denomination { value, length: 120 })
 }
 
-fn plan_for(values: [List<Int>], amount: Size, limit: NoteLimit) -> List<Size>? {
-  stacks = values.map(stack => stack_of(stack))
+fn views_of(stacks: [List<Denomination>]) -> List<[Denomination]> {
   var views = List<[Denomination]>()
   for stack in stacks { views.push(stack) }
-  plan(views, amount, limit)
+  views
+}
+
+fn plan_for(values: [List<Int>], amount: Size, limit: NoteLimit) -> List<Size>? {
+  stacks = values.map(stack => stack_of(stack))
+  plan(views_of(stacks), amount, limit)
+}
+
+fn largest_for(values: [List<Int>], ceiling: Size, limit: NoteLimit) -> Size {
+  stacks = values.map(stack => stack_of(stack))
+  largest_amount(views_of(stacks), ceiling, limit)
 }
 
 test "it finds change that taking the largest note first would miss" {
@@ -37,6 +46,17 @@ test "the largest search succeeds" {
   values[3][99] = 1
   expect plan_for(values, 99_001, 100) is some(depths) and depths.sum() == 100
   expect plan_for(values, 98_002, 100) is none
+}
+
+test "the largest amount is found under any ceiling" {
+  expect largest_for([], 1 << 56, 10) == 0
+  expect largest_for([[5]], 5, 0) == 0
+  expect largest_for([List.filled(100, 0xffff_ffff)], 1 << 56, 100) == 100 * 0xffff_ffff
+
+  var values = List.filled(8, List.filled(100, 1000))
+  values[3][99] = 1
+  expect largest_for(values, 1 << 56, 100) == 100_000
+  expect largest_for(values, 99_999, 100) == 99_001
 }
 
 // The plain version tries every depth of every stack.
@@ -72,5 +92,19 @@ test "it agrees with trying every depth" (small: SmallStacks, limit: SmallLimit,
     } else {
       expect found is none
     }
+  }
+}
+
+test "the largest amount agrees with trying every amount" (
+  small: SmallStacks,
+  limit: SmallLimit,
+  is_scaled: Bool,
+) {
+  scale = if is_scaled { 3 } else { 1 }
+  stacks = small.map(stack => stack.map(value => Int(value) * scale))
+  var expected = 0
+  for ceiling in 0..60 {
+    if fewest_notes(stacks, ceiling) is some(fewest) and fewest <= limit { expected = ceiling }
+    expect largest_for(stacks, ceiling, limit) == expected
   }
 }

@@ -27,6 +27,10 @@ pub fn is_possible(state: Mover, amount: Size) -> Bool {
   change.plan(stacks(state, []), amount, state.setup.bundle) is not none
 }
 
+pub fn largest_possible(state: Mover, ceiling: Size) -> Size {
+  change.largest_amount(stacks(state, []), ceiling, state.setup.bundle)
+}
+
 // Gathers what the job has due, and returns whether it was presented. If it wasn't, its notes still
 // have to be put back.
 pub fn run(edit state: Mover) -> Bool {

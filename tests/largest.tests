@@ -2,6 +2,7 @@ import ../machine { Machine, Memory, max_stores }
 import ../recycler { Driver }
 import ../setup { Denomination, Setup, Store, max_bundle }
 import ../simulator { Simulator }
+import ./rig { Rig, value_of }
 
 test "the largest bundle goes to every store of the largest machine, and comes back" {
   // The lengths run from the shortest that's allowed to the longest.
@@ -27,4 +28,24 @@ test "the largest bundle goes to every store of the largest machine, and comes b
 
   paid = machine.take_notes()
   expect paid.size == max_bundle and paid.sum(note => note.value) == 446
+}
+
+test "the largest deposit is sold with the largest bundle as its change" {
+  notes = List.filled_by(max_stores, i => Denomination {
+    value: if i == 0 { 1 } else { 993 + i },
+    length: 110 + 10 * i,
+  })
+
+  stores = notes.map(note => Store { values: [note.value], capacity: 0xffff })
+  var rig = Rig(setup: Setup(notes, 100, stores, max_bundle))
+  _ = rig.offer(List.filled_by(max_bundle, i => notes[i % max_stores]))
+  stock = rig.confirm().settled
+  _ = rig.offer(List.filled(max_bundle, notes[7]))
+
+  price = 100_000 - stock
+  expect rig.driver.offer(0) == price
+  expect rig.sell(price) is :made(job) and job.settled == price and job.change == stock
+  change = rig.machine.take_notes()
+  expect change.size == max_bundle and value_of(change) == stock
+  rig.expect_exact()
 }

@@ -32,11 +32,16 @@ test "change is paid before the deposit can bury it" {
   rig.expect_exact()
 }
 
-test "a price that's too high or has no change is refused, and another can be named" {
+test "a price that's too high or has no change is refused, and the offer is one that has" {
   var rig = three_stores([five, five, five, ten])
   _ = rig.offer([fifty])
   expect rig.sell(each(51, 55)) fails Refusal.price_above_total
   expect rig.sell(15) fails Refusal.no_change
+  expect rig.driver.offer(55) is none and rig.driver.offer(51) is none
+  for (price, offer) in [(0, 25), (15, 25), (25, 25), (42, 45), (46, 50), (50, 50)] {
+    expect rig.driver.offer(price) == offer
+  }
+
   expect rig.sell(25) == :made(sold(5, 50, 25, 25))
   expect rig.machine.take_notes().map(note => note.value).sorted() == [5, 5, 5, 10]
   rig.expect_exact()
@@ -46,7 +51,25 @@ test "a deposit's own notes don't serve as change" {
   var rig = three_stores([])
   deposit = rig.offer([ten, ten])
   expect rig.sell(10) fails Refusal.no_change
+  expect rig.driver.offer(10) == 20
   expect rig.cancel().settled == 20 and serials(rig.machine.take_notes()) == serials(deposit)
+  rig.expect_exact()
+}
+
+test "there's no offer without an open deposit" {
+  var rig = three_stores([])
+  expect rig.driver.offer(0) is none
+  _ = rig.offer([ten])
+  _ = rig.confirm()
+  expect rig.driver.offer(0) is none
+}
+
+test "an offer's change fits in one bundle" {
+  var rig = three_stores([five; 21])
+  _ = rig.offer([fifty, fifty, fifty])
+  expect rig.driver.offer(0) == 50
+  expect rig.sell(45) fails Refusal.no_change
+  expect rig.sell(50) == :made(sold(22, 150, 50, 100))
   rig.expect_exact()
 }
 
@@ -126,6 +149,7 @@ test "if the change can't be completed, it goes back and the deposit stays open"
   expect rig.machine.notes_in(:slot).is_empty() and rig.machine.is_shutter_open
   expect rig.driver.job() == Job { number: 4, phase: :accepting, amount: 50 }
 
+  expect rig.driver.offer(30) == 35
   expect rig.sell(35) == :made(sold(4, 50, 35, 15))
   expect rig.machine.take_notes().map(note => note.value).sorted() == [5, 10]
   rig.expect_exact()
