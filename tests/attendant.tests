@@ -82,6 +82,7 @@ test "each outcome is true, at whatever point of a call the cover is opened" {
   var start = stocked([five, five]), own = List<Note>()
   if call is not :pay { own = start.offer([ten]) }
   if call is :accept { own.push(start.insert(twenty)) }
+  if call is :sell { own += start.offer([five]) }
 
   var operations = 0
   loop {
@@ -96,9 +97,15 @@ test "each outcome is true, at whatever point of a call the cover is opened" {
     trial.expect_honest()
     received = trial.machine.take_notes()
     expect value_of(received) >= trial.driver.counts().totals.returned
+    if call is :sell {
+      expect trial.driver.counts().totals.paid == job.change
+      expect job.phase == :ended(:sold) or serials(received) == serials(own)
+    }
+
     match job.phase {
       :ended(:returned) => expect job.has_lost_track or serials(received) == serials(own)
       :ended(:paid) => expect value_of(received) == 10
+      :ended(:sold) => expect value_of(received) == 10 and job.settled == 5 and job.change == 10
       else => expect job.phase.is_idle() and received.is_empty()
     }
 

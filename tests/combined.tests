@@ -1,6 +1,6 @@
 // Gives one pick several mishaps at once, in each kind of job, and sends for an attendant whenever
 // the machine stops.
-import ../core/samples { five, ten }
+import ../core/samples { five, ten, twenty }
 import ../machine { Fault }
 import ../recycler { Job, Refusal }
 import ../setup { Denomination }
@@ -46,17 +46,19 @@ fn used_and_stocked() -> Rig {
   rig
 }
 
-// Runs the work with each combination on its first pick, and gives the check the job's outcome.
+// Runs the work with each combination on the pick that follows those in `earlier`, and gives the
+// check the job's outcome.
 fn with_each_combination(
   start: Rig,
   work: fn(edit Rig) fails Fault | Refusal | machine.Offline,
   check: fn(edit Rig, Job),
+  earlier: [List<Mishap>] = [],
 ) {
   feed = each(feeds)
   for holdup in holdups() {
     for aim in [Mishap.smooth, :overshoot] {
       var trial = start.duplicate()
-      trial.machine.plan_picks([feed + [holdup, aim]])
+      trial.machine.plan_picks(earlier + [feed + [holdup, aim]])
       work(edit trial) catch failure {
         if failure is Fault(_) {
           _ = trial.clear_jam()
@@ -126,6 +128,34 @@ test "a payout is exact, or isn't made" {
       expect received.all(note => not note.is_taped)
       expect trial.driver.counts().totals.paid == value_of(received)
     },
+  )
+}
+
+test "a sale is all or nothing, whether the change, its withdrawal or the deposit goes wrong" {
+  set_time_limit(120s)
+  var start = used_and_stocked()
+  deposit = start.offer([twenty, twenty, twenty])
+
+  // In the last, the store of tens stops feeding, so the four notes that were gathered go back.
+  misfeeds: List<List<Mishap>> = List.filled(3, [:misfeed])
+  (price, earlier) =
+    each<(Size, List<List<Mishap>>)>((50, []), (50, [[]]), (15, [[], [], [], []] + misfeeds))
+  with_each_combination(
+    start,
+    (edit trial) => { _ = trial.sell(price) },
+    (edit trial, job) => {
+      if job.phase is :accepting { expect trial.cancel().settled == 60 }
+      received = trial.machine.take_notes()
+      expect trial.driver.counts().totals.paid == job.change
+      if job.phase is :ended(:sold) {
+        expect job.settled == price and job.change == 60 - price
+        expect value_of(received) == job.change and received.all(note => not note.is_taped)
+      } else {
+        expect job.phase is :accepting | :ended(:returned) and job.change == 0
+        expect serials(received) == serials(deposit)
+      }
+    },
+    earlier,
   )
 }
 

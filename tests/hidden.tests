@@ -70,11 +70,17 @@ test "however often it's tried, a recovery succeeds only if the path is clear" {
       expect trial.machine.notes_on_path().is_empty()
     }
 
-    _ = trial.clear_jam()
+    removed = trial.clear_jam()
     job = trial.recover()
     trial.expect_honest()
     received = trial.machine.take_notes()
     if call is :pay { expect received.is_empty() }
+
+    // After a visit the deposit is returned, so the stuck belt may catch one of its notes too.
+    if call is :sell {
+      expect serials(received + removed.filter(note => own.has(note))) == serials(own)
+    }
+
     if job.phase is :ended(:returned) {
       expect job.settled <= value_of(received)
       expect job.has_lost_track or serials(received) == serials(own)

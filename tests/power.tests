@@ -5,6 +5,7 @@ import ../machine { Fault, Offline }
 import ../recycler { Job, Refusal }
 import ../simulator { Mishap, Simulator }
 import ./rig { Rig, serials, stocked, value_of }
+import ./sale { one_store, sold }
 
 // Runs the work with each cut in turn, until there's one that it finishes before. After each, the
 // power fails again during the recovery, and then the check is given the job that's reported.
@@ -104,6 +105,91 @@ test "a payout is reported as paid exactly when the customer has all of it" {
       expect trial.driver.counts().totals.paid == received
     },
   )
+}
+
+test "a sale is made with its change in the slot, or everything is as it was" {
+  set_time_limit(120s)
+  var start = one_store([ten])
+  stock = copy start.machine.notes_in(:store(0))
+  deposit = start.offer([twenty])
+  price: Size = each(10, 20)
+  at_every_cut(
+    start,
+    (edit trial) => { _ = trial.sell(price) },
+    (edit trial, job) => {
+      received = trial.machine.take_notes()
+      expect trial.driver.counts().totals.paid == value_of(received)
+      if job.phase is :accepting {
+        expect job == start.driver.job() and received.is_empty()
+        expect trial.machine.notes_in(:drum) == deposit
+        expect trial.machine.notes_in(:store(0)) == stock
+      } else {
+        expect job == sold(2, 20, price, 20 - price) and value_of(received) == 20 - price
+        expect received + trial.machine.notes_in(:store(0)) == stock + deposit
+      }
+    },
+  )
+}
+
+test "a sale whose change can't be completed leaves the deposit open" {
+  set_time_limit(120s)
+  var start = stocked([five, ten])
+  deposit = start.offer([twenty])
+  start.machine.plan_mishaps([:smooth, :scuff])
+  at_every_cut(
+    start,
+    (edit trial) => {
+      _ = trial.sell(5) catch Refusal(:no_change) { return }
+    },
+    (edit trial, job) => {
+      expect job == start.driver.job() and trial.machine.take_notes().is_empty()
+      expect trial.machine.notes_in(:drum) == deposit and trial.driver.counts().totals.paid == 0
+    },
+  )
+}
+
+test "change that has been shown is never shut in, by the sale or by its recovery" {
+  set_time_limit(120s)
+  var start = one_store([ten])
+  _ = start.offer([twenty, ten])
+  var has_opened = false
+  for cut in 700..3000 {
+    var trial = start.duplicate()
+    trial.machine.cut_power_after(cut)
+    _ = trial.sell(20) catch Offline {} {}
+    has_opened = has_opened or trial.machine.is_shutter_open
+    if not has_opened { continue }
+
+    expect trial.machine.is_shutter_open
+    trial.reboot()
+    trial.machine.cut_power_after(second_cut(cut))
+    _ = trial.recover() catch Offline {} {}
+    expect value_of(trial.machine.take_notes()) == 10
+  }
+
+  expect has_opened
+}
+
+test "a visit during a sale is remembered, wherever the power fails in its recovery" {
+  set_time_limit(120s)
+  var start = stocked([five, ten])
+  deposit = start.offer([twenty])
+  var cut = 0
+  loop {
+    var trial = start.duplicate(), has_finished = true
+    trial.machine.plan_mishaps([Mishap.smooth] + [Mishap.misfeed; 6])
+    expect trial.sell(5) fails Fault.feeder_stuck(:slot)
+    expect trial.clear_jam().is_empty()
+    trial.machine.cut_power_after(cut)
+    _ = trial.recover() catch Offline {} { has_finished = false }
+
+    trial.reboot()
+    expect trial.recover() == Job { number: 3, phase: :ended(:returned), amount: 20, settled: 20 }
+    expect trial.machine.take_notes() == deposit
+    trial.expect_exact()
+    if has_finished { return }
+    cut += 1
+  }
 }
 
 test "a note that's taken from the path while the power is off is never paid" {

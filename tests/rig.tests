@@ -52,15 +52,16 @@ pub fn Rig.recover(edit self) -> Job {
   with Machine, Memory = edit @machine { @driver.recover() }
 }
 
-pub type Call = accept | confirm | cancel | pay
+pub type Call = accept | confirm | cancel | pay | sell
 
-// Makes any of the calls that move notes. A payout is of ten.
+// Makes any of the calls that move notes. A payout is of ten, and so is a sale's change.
 pub fn Rig.make(edit self, call: Call) {
   match call {
     :accept => _ = @accept()
     :confirm => _ = @confirm()
     :cancel => _ = @cancel()
     :pay => _ = @pay(10)
+    :sell => _ = @sell(@driver.job().amount - 10)
   }
 }
 
