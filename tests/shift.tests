@@ -18,6 +18,8 @@ unique type Shift {
   // What the present customer has put in and not had back, and what else they've been given.
   given: List<Note> = [],
   received: List<Note> = [],
+  // The price that the kiosk has named in this turn.
+  price: Size? = none,
   paid: Int = 0,
   // The value of all that customers have had back, and that attendants have emptied out.
   returned: Int = 0,
@@ -101,11 +103,30 @@ fn can_make(stacks: [List<Note>], amount: Int, limit: Int) -> Bool {
   false
 }
 
-fn Shift.pay(edit self) {
+// The most that such runs make without going over the ceiling.
+fn most_change(stacks: [List<Note>], ceiling: Int, limit: Int) -> Int {
+  stack = stacks.first() else return 0
+  var most = 0
+  for depth in 0..=min(stack.size, limit) {
+    taken = value_of(stack.last_items(depth))
+    if taken > ceiling { break }
+    most = max(most, taken + most_change(stacks[1..], ceiling - taken, limit - depth))
+  }
+
+  most
+}
+
+fn Shift.counted_stacks(self) -> List<List<Note>> {
   var stacks = List<List<Note>>()
   for i, pile in @rig.driver.counts().stores {
     if pile.is_counted { stacks.push(copy @rig.machine.notes_in(:store(i))) }
   }
+
+  stacks
+}
+
+fn Shift.pay(edit self) {
+  stacks = @counted_stacks()
 
   // Half of the amounts are what some top notes are worth, and the rest are any notes' worth.
   values = @rig.setup.denominations.map(note => Int(note.value))
@@ -126,6 +147,27 @@ fn Shift.pay(edit self) {
   expect job.phase == :ended(:paid) and job.amount == amount
 }
 
+fn Shift.sell(edit self) {
+  stacks = @counted_stacks()
+  total = value_of(@given)
+  wanted = @rng.between(0, total) / @rng.between(1, 3)
+  offer = total - most_change(stacks, total - wanted, @rig.setup.bundle)
+  expect @rig.driver.offer(wanted) == offer
+
+  price = if @rng.below(5) == 0 { wanted } else { offer }
+  @price = price
+  sale = @rig.sell(price) catch Refusal(:no_change) {
+    expect not (@is_calm and price == offer)
+    expect @rig.driver.job().phase == :accepting
+    return
+  }
+
+  match sale {
+    :made(job) => expect job.phase == :ended(:sold) and price == offer
+    :deposit_returned(job) => expect job.phase == :ended(:returned) and job.has_lost_track
+  }
+}
+
 fn Shift.act(edit self) {
   choice = @rng.below(10)
   if choice < 5 {
@@ -133,6 +175,8 @@ fn Shift.act(edit self) {
     while @rig.accept() is :accepted(_) {}
   } else if @rig.driver.job().phase is not :accepting {
     @pay()
+  } else if @rng.below(2) == 0 {
+    @sell()
   } else if choice < 8 {
     _ = @rig.confirm()
   } else {
@@ -163,6 +207,9 @@ fn Shift.visit(edit self) {
 fn Shift.recover(edit self) {
   for _ in 0..100 {
     @take_notes()
+
+    // Once a sale has shown its change, nothing closes the shutter.
+    if @price is not none and not @received.is_empty() { expect @rig.machine.is_shutter_open }
     if @rng.below(2) == 0 { @rig.reboot() }
     @maybe_cut_power()
     if not @is_calm and @rng.below(10) == 0 { @visit() }
@@ -208,8 +255,15 @@ fn Shift.judge(edit self) {
       }
       :not_paid => expect job.settled == 0 and value_of(@given) == 0
       :credited => expect job.settled == value_of(@given) and job.settled == job.amount
-      :sold => panic("no sale was asked for")
+      :sold => {
+        expect job.settled == @price and job.amount == value_of(@given)
+        expect value_of(@received) == job.amount - job.settled and job.change == value_of(@received)
+        expect @received.all(note => not note.is_taped)
+        @paid += job.change
+        @received.clear()
+      }
       :returned => {
+        expect not (@is_calm and @price is not none)
         expect job.has_lost_track or (@given.is_empty() and job.settled == job.amount)
         expect job.settled <= job.amount
       }
@@ -220,7 +274,7 @@ fn Shift.judge(edit self) {
     expect serials(@rig.machine.notes_in(:drum)) == serials(@given)
   }
 
-  // Nothing but a payout gives a customer a note that wasn't theirs.
+  // Nothing but a payout or a sale gives a customer a note that wasn't theirs.
   expect @received.is_empty()
   totals = @rig.driver.counts().totals
   expect totals.paid == @paid and totals.returned <= @returned and totals.collected <= @collected
@@ -235,6 +289,7 @@ fn Shift.maybe_stick(edit self) {
 
 fn Shift.run(edit self, turns: Size) {
   for _ in 0..turns {
+    @price = none
     @rig.machine.plan_picks(List.filled_by(12, _ => @mishaps()))
     @maybe_stick()
     @maybe_cut_power()
@@ -271,7 +326,7 @@ test "that holds for any currency and any stores" (seed: u32) {
 }
 
 // A driver that doubted every count, or refused every payout, would pass the two above.
-test "in a calm shift no count is doubted, no note is wasted and no good payout is refused" (
+test "in a calm shift no count is doubted, no note is wasted and no good payout or sale is refused" (
   seed: u32,
 ) {
   set_time_limit(120s)
