@@ -120,6 +120,10 @@ pub fn Driver.counts(self) -> Counts {
 
 spec fn Driver.total_paid(self) -> Int { @mover.ledger.totals.paid }
 
+spec fn Driver.has_change(self, amount: Int) -> Bool {
+  payout.can_make(@mover, [], amount, @mover.setup.bundle)
+}
+
 // Takes the top note from the slot onto the drum, or hands it back. Either way, that opens a
 // deposit if there isn't one, and it stays open until it's confirmed, canceled or sold.
 pub fn Driver.accept(edit self) -> Intake fails Refusal | machine.Fault | machine.Offline
@@ -171,7 +175,7 @@ pub fn Driver.cancel(edit self) -> Job fails Refusal | machine.Fault | machine.O
 
 // Whether the stores can make the amount, provided that no note turns out to be doubtful.
 pub fn Driver.can_pay(self, amount: Size) -> Bool {
-  claim result == payout.can_make(@mover, [], amount, @mover.setup.bundle)
+  claim result == @has_change(amount)
 
   payout.is_possible(@mover, amount)
 }
@@ -203,6 +207,15 @@ pub fn Driver.pay(edit self, amount: Size) -> Job fails Refusal | machine.Fault 
 // The lowest price, at or above this one, for which the books show change from the open deposit.
 // Returns none if no deposit is open, or the price is above its total.
 pub fn Driver.offer(self, price: Size) -> Size? {
+  spec deposit = @mover.ledger.job
+
+  claim (result is not none) == (deposit.phase is :accepting and price <= deposit.amount)
+  claim if result is some(offer) {
+    price <= offer <= deposit.amount
+      and @has_change(deposit.amount - offer)
+      and every lower in price..offer { not @has_change(deposit.amount - lower) }
+  }
+
   total = @job().amount
   if @job().phase is not :accepting or price > total { return none }
   total - payout.largest_possible(@mover, total - price)

@@ -68,13 +68,42 @@ pub fn plan(stacks: [[Denomination]], amount: Size, limit: NoteLimit) -> List<Si
 // Returns the largest amount up to `ceiling` that has a plan. One table answers for every amount.
 pub fn largest_amount(stacks: [[Denomination]], ceiling: Size, limit: NoteLimit) -> Size {
   require stacks.size <= max_stores
+  claim result <= ceiling and any depths: List<Size> { is_plan(depths, stacks, result, limit) }
+  claim every amount in result + 1..ceiling + 1 {
+    every other: List<Size> { not is_plan(other, stacks, amount, limit) }
+  }
+
+  claim never panics
+  claim terminates
 
   (unit, largest) = unit_and_largest(stacks, limit)
+  prove every amount: Int, other: List<Size> {
+    if is_plan(other, stacks, amount, limit) { amount <= largest * limit }
+  } by {
+    plan_is_bounded(other, stacks, amount, limit, largest)
+  }
+
+  spec no_notes = List<Size>.filled(stacks.size, 0)
+  prove is_plan(no_notes, stacks, 0, limit)
   if largest == 0 { return 0 }
 
-  var units = min(ceiling, largest * limit) / unit
-  rows = fill_table(stacks, limit, unit, units)
-  while rows[stacks.size][units] > limit { units -= 1 }
+  target = min(ceiling, largest * limit) / unit
+  rows = fill_table(stacks, limit, unit, target)
+  proof plan_is_in_table(no_notes, stacks, 0, limit, unit, rows)
+  units =
+    rows[stacks.size].find_last_where(notes => notes <= limit) else panic("zero always has a plan")
+  prove every amount in 0..min(ceiling, largest * limit) + 1 {
+    every other: List<Size> {
+      if is_plan(other, stacks, amount, limit) { amount <= units * unit }
+    }
+  } by {
+    plan_is_whole(other, stacks, amount, limit, unit)
+    plan_is_in_table(other, stacks, amount, limit, unit, rows)
+  }
+
+  spec depths = trace_back(rows, stacks, limit, unit, units)
+  proof value_in_units(depths, stacks, limit, unit, stacks.size)
+  prove is_plan(depths, stacks, units * unit, limit)
   units * unit
 }
 

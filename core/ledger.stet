@@ -183,6 +183,8 @@ pub fn Ledger.begin_sale(edit self, price: Size) {
   require @job.phase is :accepting, price <= @job.amount
 
   @job.price = price
+
+  // allow(slow-guard): It adds up the drum's notes once for each sale.
   if price < @job.amount { @job.phase = :gathering } else { @confirm_deposit() }
 }
 

@@ -28,6 +28,11 @@ pub fn is_possible(state: Mover, amount: Size) -> Bool {
 }
 
 pub fn largest_possible(state: Mover, ceiling: Size) -> Size {
+  claim result <= ceiling and can_make(state, [], result, state.setup.bundle)
+  claim every amount in result + 1..ceiling + 1 {
+    not can_make(state, [], amount, state.setup.bundle)
+  }
+
   change.largest_amount(stacks(state, []), ceiling, state.setup.bundle)
 }
 
