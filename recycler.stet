@@ -226,6 +226,33 @@ pub fn Driver.offer(self, price: Size) -> Size? {
 // failure only `recover` can say whether the sale was made.
 pub fn Driver.sell(edit self, price: Size) -> Sale fails Refusal | machine.Fault | machine.Offline
     uses machine.Machine, machine.Memory {
+  spec deposit = old @mover.ledger.job
+  spec paid = (old self).total_paid()
+
+  // It's all or nothing, and under the deposit's number.
+  claim if succeeds and result is :made(job) {
+    job.phase is :ended(:sold)
+      and job.number == deposit.number
+      and job.amount == deposit.amount
+      and job.settled == price
+      and job.change == deposit.amount - price
+      and @total_paid() == paid + job.change
+  }
+
+  claim if succeeds and result is :deposit_returned(job) {
+    job.phase is :ended(:returned) and job.number == deposit.number and @total_paid() == paid
+  }
+
+  claim if fails Refusal(_) { @total_paid() == paid }
+  claim if fails Refusal and not deposit.has_lost_track {
+    @mover.ledger.job.phase == deposit.phase and @mover.ledger.job.amount == deposit.amount
+  }
+
+  // If the books show the change, as they do for an offer, it's refused only after trying.
+  claim if fails Refusal.no_change and (old self).has_change(deposit.amount - price) {
+    payout.run returned false
+  }
+
   @start_closing_deposit()
   @prepare_change(price) catch Refusal(refusal) {
     @is_ready = true

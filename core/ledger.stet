@@ -70,6 +70,8 @@ pub type Ledger {
         worth(@piles[0].notes) == @job.amount
       }
   }
+  // A job shows no change until its sale is made.
+  claim @job.change == 0 or @job.is_sold()
   // Nothing is counted as paid but a payout or a sale's change that was being presented. The change
   // is counted in the same step that credits the price.
   claim every method {
@@ -100,6 +102,7 @@ pub fn Ledger.restore(
   inside = piles.sum(pile => pile.value()) + on_path + rejects.tally.value
   gone = totals.returned + totals.paid + totals.collected + totals.uncertain
   if inside + gone != totals.accepted { return none }
+  if job.change > 0 and not job.is_sold() { return none }
   if job.phase is :presenting {
     if movement is not :still or not piles[0].is_counted { return none }
     if piles[0].value() != job.amount_due() { return none }
@@ -207,6 +210,13 @@ pub fn Ledger.abandon_payout(edit self) {
 // Ends a phase whose last step is done: the shutter has opened, or the drum or the slot is empty.
 pub fn Ledger.end_phase(edit self) {
   require @movement is :still
+
+  // An unmade sale's deposit is the customer's again only once the slot has none of its change.
+  claim if @job.phase is :accepting | :returning {
+    @piles[0].is_counted and worth(@piles[0].notes) == 0
+  }
+
+  claim if @job.phase is :accepting { not (old @job.must_return) and not @job.has_lost_track }
 
   match @job.phase {
     :storing => @job.phase = :ended(if @job.is_sold() { :sold } else { :credited })
@@ -349,6 +359,12 @@ pub fn Ledger.resume(edit self, senses: Senses) {
 
   claim if senses.cover is not :closed { Ledger.disturb called }
 
+  // After a visit, a deposit is neither left open nor due to be opened again.
+  claim if senses.cover is not :closed {
+    @job.phase is not :accepting
+      and if @job.phase is :withdrawing and @job.price is not none { @job.must_return }
+  }
+
   // The shutter is closed before a payout starts, and only presenting it opens the shutter again.
   if @job.phase is :presenting and senses.is_shutter_open {
     @end_phase()
@@ -420,7 +436,7 @@ pub fn Ledger.set_halted(edit self, is_halted: Bool) {
 // that's empty after an attendant's visit has been collected.
 pub fn Ledger.reconcile(edit self, senses: Senses, after_visit: Bool) {
   require @movement is :still | :flushing(_)
-  claim @job.amount == old @job.amount
+  claim @job == Job { ..old @job, has_lost_track: @job.has_lost_track }
 
   for holder in holders(@piles.size - 2) {
     if @is_booked(holder) {

@@ -171,6 +171,13 @@ test "saved books that present a wrong payout aren't read back" {
   expect (restored is not none) == (amount == 10 and movement is :still and is_counted)
 }
 
+test "saved books that show change for an unmade sale aren't read back" {
+  phase = each(Phase.accepting, :withdrawing, :storing)
+  job = Job { number: 1, phase, amount: 20, price: 10, change: 10 }
+  restored = Ledger.restore([Pile {}, Pile {}], :still, Rejects {}, Totals {}, job)
+  expect (restored is not none) == (phase == :storing)
+}
+
 test "saved books that don't balance aren't read back" {
   accepted = each(9, 10, 11)
   piles = [Pile {}, Pile { notes: [ten] }]

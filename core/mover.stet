@@ -5,6 +5,7 @@
 // again or carry it on.
 import ../machine { Fault, Holder, Machine }
 import ../setup { Setup }
+import ./job { Job }
 import ./journal { Journal }
 import ./ledger { Ledger, Transit, worth }
 import ./routing { Route }
@@ -43,9 +44,20 @@ pub fn Mover.recover(edit self) {
   @settle()
 }
 
+// Only a customer's note adds to a job's amount, and no note changes what has been credited.
+spec fn keeps_terms(before: Job, after: Job, source: Holder) -> Bool {
+  after.number == before.number
+    and after.price == before.price
+    and after.change == before.change
+    and (if source is not :slot or before.phase.is_payout() { after.amount == before.amount })
+    and if source is not :slot and before.phase is :storing | :ended(_) {
+      after.settled == before.settled
+    }
+}
+
 // Takes the holder's top piece to wherever it belongs. Returns none if the holder won't feed.
 pub fn Mover.move_from(edit self, source: Holder) -> Route? {
-  claim if source is not :slot { @ledger.job.amount == old @ledger.job.amount }
+  claim keeps_terms(old @ledger.job, @ledger.job, source)
   claim @ledger.totals.paid == old @ledger.totals.paid
     and @ledger.job.phase == old @ledger.job.phase
 
@@ -60,8 +72,8 @@ pub fn Mover.move_from(edit self, source: Holder) -> Route? {
 }
 
 fn Mover.finish_pick(edit self, source: Holder) -> Route? {
-  claim if old @ledger.movement is :picking(:drum | :store(_)) {
-    @ledger.job.amount == old @ledger.job.amount
+  claim if old @ledger.movement == :picking(source) {
+    keeps_terms(old @ledger.job, @ledger.job, source)
   }
 
   if not transport.has_picked() {
@@ -76,8 +88,8 @@ fn Mover.finish_pick(edit self, source: Holder) -> Route? {
 }
 
 fn Mover.finish_measuring(edit self, source: Holder) -> Route {
-  claim if old @ledger.movement is :measuring(:drum | :store(_)) {
-    @ledger.job.amount == old @ledger.job.amount
+  claim if old @ledger.movement == :measuring(source) {
+    keeps_terms(old @ledger.job, @ledger.job, source)
   }
 
   reading = transport.measure(@setup)
@@ -90,6 +102,10 @@ fn Mover.finish_measuring(edit self, source: Holder) -> Route {
 
 fn Mover.finish_delivery(edit self) {
   claim @ledger.job.amount == old @ledger.job.amount
+  claim if old @ledger.movement is :carrying(transit)
+      and transit.destination is not :holder(:slot) {
+    @ledger.job.settled == old @ledger.job.settled
+  }
 
   if @ledger.movement is :carrying(transit) and not @carry(transit) {
     @ledger.lose_track()
@@ -129,6 +145,8 @@ pub fn check_box() {
 
 // Moves everything out of the holder. It goes by the sensor, since the pile may have no count.
 fn Mover.drain(edit self, source: Holder) {
+  claim keeps_terms(old @ledger.job, @ledger.job, source)
+  claim if (old @ledger.job).is_sold() { close_shutter never called }
   claim @ledger.totals.paid == old @ledger.totals.paid
     and @ledger.job.phase == old @ledger.job.phase
 
@@ -141,7 +159,29 @@ fn Mover.drain(edit self, source: Holder) {
 
 // Does what's left of the job, unless it's a deposit that can go on, and then opens the shutter.
 pub fn Mover.settle(edit self) {
+  spec before = old @ledger.job
+
   claim @ledger.totals.paid == old @ledger.totals.paid
+  claim @ledger.job.number == before.number and @ledger.job.amount == before.amount
+
+  // A sale that's made stands, whatever happens to its notes.
+  claim if before.is_sold() {
+    @ledger.job.is_sold()
+      and @ledger.job.settled == before.settled
+      and @ledger.job.change == before.change
+  }
+
+  claim if before.is_sold() { close_shutter never called }
+
+  claim if succeeds {
+    match before.phase {
+      :storing => @ledger.job.phase == :ended(if before.price is none { :credited } else { :sold })
+      :withdrawing if before.price is not none =>
+        @ledger.job.phase is :accepting | :ended(:returned)
+      :accepting if not before.has_lost_track => @ledger.job == before
+      else => true
+    }
+  }
 
   // An unmade sale's change has to be out of the slot before its deposit can go there.
   if @ledger.job.phase is :withdrawing { @end_by_draining(:slot) }
@@ -156,6 +196,8 @@ pub fn Mover.settle(edit self) {
     :gathering | :presenting | :withdrawing =>
       panic("a payout has to be presented or withdrawn first")
   }
+
+  prove not @ledger.job.phase.is_payout()
 
   // Anything that's on the drum now belongs to no deposit, and mustn't join the next one.
   if @ledger.job.phase.is_idle() { @drain(:drum) }

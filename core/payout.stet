@@ -46,6 +46,20 @@ pub fn run(edit state: Mover) -> Bool {
     state.ledger.job.phase is :ended(:paid) and state.ledger.job.settled == amount
   }
 
+  claim if succeeds and result and asked.price is some(price) {
+    state.ledger.job.phase is :storing
+      and state.ledger.job.settled == price
+      and state.ledger.job.change == amount
+  }
+
+  claim if succeeds and not result { state.ledger.job.phase is :withdrawing }
+  claim state.ledger.job.number == asked.number
+    and state.ledger.job.amount == asked.amount
+    and state.ledger.job.price == asked.price
+
+  // A deposit's own notes never serve as change.
+  claim before Mover.move_from(_, source) { source is :store(_) }
+
   claim if succeeds {
     state.ledger.totals.paid == old state.ledger.totals.paid + if result { amount } else { 0 }
   }

@@ -32,6 +32,11 @@ pub fn route(setup: Setup, ledger: Ledger, source: Holder, reading: Reading) -> 
     result.destination is :holder(:slot)
   }
 
+  // Once it's confirmed or sold, none goes to the slot, whose shutter may be open.
+  claim if ledger.job.phase is :storing | :ended(_) and source is not :slot {
+    result.destination is not :holder(:slot)
+  }
+
   // A note joins a payout only if the head and the books agree on what it is.
   claim if ledger.job.phase is :gathering | :presenting | :withdrawing
       and result.destination is :holder(:slot) {
