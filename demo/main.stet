@@ -54,6 +54,19 @@ fn Kiosk.pay(edit self, amount: Size) {
   if job.number > last_job { @report(job) } else { Console.print("  the payout never began") }
 }
 
+// Sells at the price, or else at the next one that has change. A real kiosk would ask the customer
+// first, and would handle a failure as `pay` does.
+fn Kiosk.sell(edit self, price: Size) {
+  offer = @driver.offer(price) else panic("each customer here has put in enough")
+  if offer > price {
+    Console.print("  there's no change for {price}, so the offer is {offer}")
+  }
+
+  match with Machine, Memory = edit @machine { @driver.sell(offer) } {
+    :made(job) | :deposit_returned(job) => @report(job)
+  }
+}
+
 fn Kiosk.restart(edit self) {
   Console.print("  the power comes back, with {@machine.notes_on_path().size} note on the path")
   @machine.restore_power()
@@ -69,6 +82,7 @@ fn Kiosk.call_attendant(edit self) {
 fn Kiosk.report(edit self, job: Job) {
   :ended(ending) = job.phase else panic("no deposit is left open here")
   Console.print("  job {job.number}: {ending}, {job.settled} of {job.amount}")
+  if ending is :sold { Console.print("  the change is {job.change}") }
   for note in @machine.take_notes() {
     Console.print("  the customer takes a {note.value}, serial {note.serial}")
   }
@@ -86,9 +100,8 @@ fn main() {
 
   Console.print("Cy pays 20 for 10, and two notes of her change stick together.")
   kiosk.offer([twenty])
-  kiosk.confirm()
   kiosk.machine.plan_mishaps([:extra(1, 15)])
-  kiosk.pay(10)
+  kiosk.sell(10)
 
   Console.print("The power fails during Di's refund, so she asks again.")
   kiosk.machine.cut_power_after(1000)
@@ -98,6 +111,10 @@ fn main() {
   Console.print("Ed's refund jams.")
   kiosk.machine.plan_mishaps([:jam(550)])
   kiosk.pay(5)
+
+  Console.print("Flo pays 20 for 10, and only a 5 is left for change.")
+  kiosk.offer([twenty])
+  kiosk.sell(10)
 
   counts = kiosk.driver.counts()
   totals = counts.totals
