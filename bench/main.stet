@@ -1,6 +1,6 @@
-// Fills the largest machine that a setup allows, restarts it and pays it all out again, and times
-// each part. The optional argument is how many notes a store holds. The times include the
-// simulator.
+// Fills the largest machine that a setup allows, restarts it and pays it all out again. Then it
+// refills it and makes a sale. It times each part. The optional argument is how many notes a store
+// holds. The times include the simulator.
 import ../machine { Machine, Memory, max_stores }
 import ../recycler { Driver }
 import ../setup { Denomination, Setup, Store, max_bundle }
@@ -49,6 +49,33 @@ fn pay_all(edit driver: Driver, edit machine: Simulator, capacity: Int) {
   }
 }
 
+// Times the offers for the largest deposit, and then its sale.
+fn time_sale(edit driver: Driver, edit machine: Simulator, setup: Setup) {
+  // Paying out a bundle makes room for the deposit.
+  largest = setup.denominations[max_stores - 1]
+  total = largest.value * max_bundle
+  _ = with Machine, Memory = edit machine { driver.pay(total) }
+  with Machine, Memory = edit machine {
+    while driver.accept() is :accepted(_) {}
+  }
+
+  var slowest = 0s
+  for price in 0..=total by 499 {
+    start = Clock.monotonic()
+    if driver.offer(price) is none { panic("an open deposit had no offer") }
+    slowest = max(slowest, Clock.monotonic() - start)
+  }
+
+  Console.print("the slowest offer: {slowest}")
+
+  price = driver.offer(1) else panic("an open deposit had no offer")
+  start = Clock.monotonic()
+  _ = with Machine, Memory = edit machine { driver.sell(price) }
+  Console.print(
+    "a sale with {machine.take_notes().size} notes of change: {Clock.monotonic() - start}"
+  )
+}
+
 fn main() {
   capacity = chosen_capacity() else fail BadCapacity {}
   setup = largest_setup(capacity)
@@ -75,4 +102,7 @@ fn main() {
   start = Clock.monotonic()
   pay_all(edit driver, edit machine, capacity)
   Console.print("pay out {notes} notes: {(Clock.monotonic() - start) / notes} a note")
+
+  fill(edit driver, edit machine, setup, capacity)
+  time_sale(edit driver, edit machine, setup)
 }
