@@ -37,7 +37,7 @@
 - A deposit stays open over a restart. Opening the cover, or losing track of a note, cancels it.
 - A confirmed deposit is credited in full, even if some of its notes then end in the reject box or a jam.
 - If doubtful notes leave the rest of a payout impossible, the gathered notes go back to the stores, and the kiosk may ask again. One that no store has room for goes to the reject box.
-- A full reject box refuses new notes, payouts and sales with change, and stops a job that might need it. A cancel still works.
+- A full reject box refuses new notes, payouts and sales with change, and stops a job that might need it. A cancel still works. If it fills with some of a sale's change in the slot, the deposit waits for an attendant, and is then returned.
 - If a saved note's byte or both copies of the record are damaged, or the denominations or capacities have changed, the driver won't load. The machine has to be emptied and installed again, which restarts the job numbers.
 - A sale's price is from zero up to the open deposit's total, and the difference is the change. That's gathered as a payout is, while the deposit waits on the drum. The deposit's own notes never serve as change.
 - A sale is made when the shutter opens on exact change. With no change due it's made as a confirm is, even with notes in the slot. It then stands, whatever happens to the deposit's notes.

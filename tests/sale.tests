@@ -130,6 +130,22 @@ test "a sale with no change is made even if the reject box is full" {
   rig.expect_exact()
 }
 
+test "a reject box that fills with change in the slot holds the deposit until it's emptied" {
+  var rig = stocked([five, five, five], box_capacity: 1)
+  deposit = rig.offer([twenty])
+  rig.machine.plan_mishaps([:smooth, :scuff])
+  expect rig.sell(10) fails Fault.box_full
+  expect rig.recover() fails Fault.box_full
+  expect rig.machine.take_notes().is_empty()
+
+  rig.machine.open_cover()
+  _ = rig.machine.empty_box()
+  rig.machine.close_cover()
+  expect rig.recover() == Job { number: 4, phase: :ended(:returned), amount: 20, settled: 20 }
+  expect rig.machine.take_notes() == deposit
+  rig.expect_exact()
+}
+
 test "a doubtful note goes to the reject box, and the rest of the change is planned again" {
   var rig = three_stores([five, five, ten])
   _ = rig.offer([twenty])
