@@ -1,8 +1,7 @@
 # Notes
 
 ## Open questions about the spec
-- **Is a sale made if the driver loses track of a store's note, but still gathers exact change?** It is, as a payout would be, and the job says that it lost track. The deposit is returned only if the sale isn't made. The alternative is to give the sale up at once.
-- **Does the shutter close while a sale with no change is stored, as it does for a confirm?** It doesn't. "Just as a confirm is" is read as saying when the sale is made, so every sale is stored with the shutter open.
+- **What if other notes stick to the last one as it's given back?** They all go to the slot, since only a verified note may go back on the drum. If they can be counted, the deposit stays open without them, and the kiosk is told how many came and what they're worth. The alternative is to return the whole deposit.
 
 ## Rules that must always hold
 1. I'm shown a payout only when its verified notes total exactly what was asked for.
@@ -17,6 +16,8 @@
 10. A sale is all or nothing. Either I'm credited the price and shown exactly my change, or I'm credited nothing, get none of the kiosk's notes, and can have my own back as on a cancel.
 11. Whenever the power fails, the kiosk learns which of those really happened.
 12. An offer is the lowest price that has change, and a sale at it isn't refused for want of change unless something goes wrong.
+13. When the kiosk is told that my last note is back, that very note is in the slot.
+14. Asking for my last note never gives me one of the kiosk's notes.
 
 ## Other rules that a user would notice
 - The shutter is open whenever the machine is at rest. Notes that are left in the slot aren't taken back, and a payout or a sale with change is refused until they're gone.
@@ -28,7 +29,7 @@
 - Measuring a note includes running it 400 mm on, to see that no other follows it. If one does, both are handed back, or go to the reject box. A customer's note that jams before then isn't in the job's amount, and the job says that it has lost track.
 - After an attendant's visit, a note that snags before the head isn't backed off. It's a jam.
 - Backing off a snag can take a note behind the entry sensor. That's a jam at sensor 0, until the note comes back or the cover has been opened. After that no sensor can tell it from one that was taken out, so attendants have to look there.
-- Attendants are trusted to empty a store or the reject box or leave it alone, and to take jammed notes right out. If they take some or push one in, the count is wrong but called exact, until a pick disagrees or the holder is empty, and a store can be overfilled. Payouts stay exact. Notes that they take from the slot during a cancel still count as returned.
+- Attendants are trusted to empty a store or the reject box or leave it alone, and to take jammed notes right out. If they take some or push one in, the count is wrong but called exact, until a pick disagrees or the holder is empty, and a store can be overfilled. Payouts stay exact. Notes that they take from the slot during a cancel or a give-back still count as returned.
 - A pick, a measurement and a delivery are each tried three times. A store that won't feed is left out of that payout.
 - Up to four notes that stick together are counted exactly, if the piece is under 400 mm long. A piece that can't be counted, or that a jam keeps from being measured, puts its whole store in doubt. So does a doubtful one that's on the path when the cover is opened.
 - A store in doubt neither takes nor pays notes until an attendant has emptied it. Its value moves to `uncertain`, and stays there.
@@ -37,13 +38,20 @@
 - A deposit stays open over a restart. Opening the cover, or losing track of a note, cancels it.
 - A confirmed deposit is credited in full, even if some of its notes then end in the reject box or a jam.
 - If doubtful notes leave the rest of a payout impossible, the gathered notes go back to the stores, and the kiosk may ask again. One that no store has room for goes to the reject box.
-- A full reject box refuses new notes, payouts and sales with change, and stops a job that might need it. A cancel still works. If it fills with some of a sale's change in the slot, the deposit waits for an attendant, and is then returned.
+- A full reject box refuses new notes, payouts and sales with change, and stops a job that might need it. A cancel and a give-back still work. If it fills with some of a sale's change in the slot, the deposit waits for an attendant, and is then returned.
 - If a saved note's byte or both copies of the record are damaged, or the denominations or capacities have changed, the driver won't load. The machine has to be emptied and installed again, which restarts the job numbers.
 - A sale's price is from zero up to the open deposit's total, and the difference is the change. That's gathered as a payout is, while the deposit waits on the drum. The deposit's own notes never serve as change.
 - A sale is made when the shutter opens on exact change. With no change due it's made as a confirm is, even with notes in the slot. It then stands, whatever happens to the deposit's notes.
-- Once a sale is made, the shutter stays open while the deposit is stored, even through a jam or a recovery.
+- If the driver loses track of a store's note but still gathers exact change, the sale is made, and the job says that it lost track.
+- Once a sale is made, with or without change, the shutter stays open while the deposit is stored, even through a jam or a recovery.
 - A sale ends the deposit's job, under the same number. Its change counts once in the total paid.
 - A sale is refused, with no note moved and any deposit left open, for the first of these that applies: a recovery is due, no deposit is open, or the price is above the total. If change is due, there follow a full reject box, want of change, and notes in the slot.
 - If the change can't be completed, it goes back as a payout's does, the sale is refused for want of change, and the deposit stays open. A recovery does the same for a sale that wasn't yet made. But if the cover was opened or the driver lost track of a note, the deposit is returned once the change is out of the slot, and the kiosk is told so.
 - An offer goes by the books, so it may be out of date while a recovery is due. At worst it's the deposit's total, and there's none without an open deposit or above its total. Asking moves nothing, and takes under a tenth of a second.
-- Books that were saved before there were sales still load, in memory of the same size.
+- A give-back puts the note that was accepted last, of those still in the deposit, on top of whatever is in the slot, and opens the shutter. The kiosk is told its value, which leaves the deposit's total and joins the total returned.
+- The deposit stays open under its number, even with no notes left. From then on everything goes by the notes that are still in it, including the room on the drum and in the stores. A note that's put in again counts as a new one.
+- A give-back is refused, with no note moved, for the first of these that applies: a recovery is due, no deposit is open, or the deposit has no notes.
+- A note that's scuffed on its way out is still given back. A drum that won't feed is a fault, and the recovery leaves the deposit as it was.
+- A note leaves the deposit's total only once it has reached the slot. If the driver loses track of it or the cover is opened before then, the deposit is returned, and that note is part of the job's amount.
+- A recovery finishes a give-back whose note had been picked, and doesn't start one otherwise. The deposit's total says which happened.
+- Books that were saved by an earlier release still load, in memory of the same size.
