@@ -20,7 +20,7 @@ pub data Job {
   // Jobs are numbered from 1.
   number: Size = 0,
   phase: Phase = :unused,
-  // The deposit's total, or the payout that was asked for.
+  // The deposit's total, without any notes that were given back, or the payout that was asked for.
   amount: Size = 0,
   // How much of that is known to have been credited, returned or paid. A sale credits its price.
   settled: Size = 0,

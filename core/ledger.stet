@@ -320,7 +320,13 @@ pub fn Ledger.arrive(edit self) {
     }
     :holder(holder) if not @is_booked(holder) => {
       @totals.returned += tally.value
-      @job.settled += tally.value
+
+      // A note that's given back stays in its deposit until here, so one that's lost is still owed.
+      if @job.phase is :accepting {
+        @job.amount -= tally.value
+      } else {
+        @job.settled += tally.value
+      }
     }
     :holder(holder) => if cargo is :verified(note) and @pile(holder).is_counted {
       @piles[holder.index()].notes.push(note)

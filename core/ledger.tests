@@ -118,6 +118,22 @@ fn Ledger.move(edit self, source: Holder, note: Denomination, destination: Holde
   @arrive()
 }
 
+test "a note that's given back leaves its deposit once it's in the slot, and not if it's lost" {
+  var ledger = stocked()
+  ledger.begin_deposit()
+  for note in [ten, twenty] { ledger.move(:slot, note, :drum) }
+  ledger.begin_pick(:drum)
+  ledger.begin_measuring()
+  ledger.depart(each(Verdict.verified(twenty), :doubtful(1)), :holder(:slot))
+  expect ledger.job.amount == 30
+
+  (is_lost, amount, returned) = each((false, 10, 20), (true, 30, 0))
+  if is_lost { ledger.lose_track() }
+  ledger.arrive()
+  expect ledger.job == Job { number: 1, phase: :accepting, amount, has_lost_track: is_lost }
+  expect ledger.totals.returned == returned
+}
+
 test "a sale is credited and its change is paid in one step" {
   var ledger = with_change_gathered()
   expect ledger.complete_payout()
