@@ -12,7 +12,7 @@ import ./core/mover { Mover }
 import ./core/payout
 import ./core/routing
 import ./core/transport
-import ./machine { Machine }
+import ./machine { Fault, Machine }
 import ./setup { Setup, Value }
 
 // Gates and the shutter move only through the functions that have claims about when they may.
@@ -38,6 +38,7 @@ pub type Refusal =
   | box_full
   | no_change
   | price_above_total
+  | no_notes
 
 Refusal is Shown {
   fn text(self) -> Text {
@@ -50,6 +51,7 @@ Refusal is Shown {
       :no_change => "the stores can't make that amount"
       :box_full => "the reject box has to be emptied first"
       :price_above_total => "the price is above the deposit's total"
+      :no_notes => "the deposit has no notes"
     }
   }
 }
@@ -57,6 +59,10 @@ Refusal is Shown {
 // What became of the top note in the slot. If the driver loses track of it, the whole deposit is
 // returned.
 pub type Intake = slot_empty | accepted(Value) | handed_back(Rejection) | deposit_returned
+
+// What went to the slot when the last note was asked for. `several` is that note and others of the
+// deposit that stuck to it. If the driver loses track of a note, the whole deposit is returned.
+pub type GiveBack = last_note(Value) | several(Tally) | deposit_returned(Job)
 
 // How a sale ended its deposit. If the change can't be completed and the driver has lost track of a
 // note, nothing is credited and the deposit is returned.
@@ -147,12 +153,35 @@ pub fn Driver.accept(edit self) -> Intake fails Refusal | machine.Fault | machin
   :handed_back(route.rejection else panic("a note that's handed back has a reason"))
 }
 
+// Gives back the note that was accepted last, of those still in the deposit, which stays open
+// without it. After a failure that isn't a `Refusal`, the total that `recover` reports says whether
+// the note came back, so don't ask again before looking at it.
+pub fn Driver.give_back(edit self) -> GiveBack fails Refusal | machine.Fault | machine.Offline
+    uses machine.Machine, machine.Memory {
+  @start_on_deposit()
+  held = @mover.ledger.pile(:drum).notes.size
+  if held == 0 {
+    @is_ready = true
+    fail Refusal.no_notes
+  }
+
+  total = @job().amount
+  mover.close_shutter()
+  _ = @mover.move_from(:drum) else fail Fault.feeder_stuck(:drum)
+  @settle()
+
+  if @job().phase is not :accepting { return :deposit_returned(@job()) }
+  notes = held - @mover.ledger.pile(:drum).notes.size
+  value = total - @job().amount
+  if notes == 1 { :last_note(value) } else { :several(Tally { notes, value }) }
+}
+
 // Credits the deposit, and moves its notes to the stores.
 pub fn Driver.confirm(edit self) -> Job fails Refusal | machine.Fault | machine.Offline
     uses machine.Machine, machine.Memory {
   claim @total_paid() == (old self).total_paid()
 
-  @start_closing_deposit()
+  @start_on_deposit()
 
   // allow(slow-guard): It adds up the drum's notes once for each deposit.
   @mover.ledger.confirm_deposit()
@@ -166,7 +195,7 @@ pub fn Driver.cancel(edit self) -> Job fails Refusal | machine.Fault | machine.O
     uses machine.Machine, machine.Memory {
   claim @total_paid() == (old self).total_paid()
 
-  @start_closing_deposit()
+  @start_on_deposit()
   @mover.ledger.cancel_deposit()
   @mover.save()
   @settle()
@@ -253,7 +282,7 @@ pub fn Driver.sell(edit self, price: Size) -> Sale fails Refusal | machine.Fault
     payout.run returned false
   }
 
-  @start_closing_deposit()
+  @start_on_deposit()
   @prepare_change(price) catch Refusal(refusal) {
     @is_ready = true
     fail refusal
@@ -287,7 +316,7 @@ fn Driver.prepare_payout(edit self, amount: Size) {
   }
 }
 
-fn Driver.start_closing_deposit(edit self) {
+fn Driver.start_on_deposit(edit self) {
   @check_ready()
   if @job().phase is not :accepting { fail Refusal.no_deposit }
   @is_ready = false

@@ -1,7 +1,7 @@
 // A driver on a simulated machine, and the checks that compare its books with where the notes are.
 import ../core/samples { small_machine }
 import ../machine { Holder, Machine, Memory }
-import ../recycler { Driver, Intake, Job, Pile, Sale }
+import ../recycler { Driver, GiveBack, Intake, Job, Pile, Sale }
 import ../setup { Denomination, Setup }
 import ../simulator { Note, Simulator }
 
@@ -30,6 +30,10 @@ pub fn stocked(
 
 pub fn Rig.accept(edit self) -> Intake {
   with Machine, Memory = edit @machine { @driver.accept() }
+}
+
+pub fn Rig.give_back(edit self) -> GiveBack {
+  with Machine, Memory = edit @machine { @driver.give_back() }
 }
 
 pub fn Rig.confirm(edit self) -> Job {

@@ -1,18 +1,26 @@
 import ../core/samples { fifty, five, ten, twenty }
 import ../machine { Fault, Machine }
 import ../recycler { Job, Refusal }
-import ../setup { Denomination, Setup, Store, Value }
+import ../setup { Bundle, Denomination, Setup, Store, Value }
 import ../simulator { Mishap }
 import ./rig { Rig, serials, stocked, value_of }
 
-fn kiosk(stores: [List<Value>], stock: [Denomination]) -> Rig {
+fn kiosk(
+  stores: [List<Value>],
+  stock: [Denomination],
+  bundle: Bundle = 20,
+  box_capacity: Size = 100,
+) -> Rig {
   notes: List<Denomination> = [five, ten, twenty, fifty]
-  setup = Setup(notes, 100, stores.map(values => Store { values, capacity: 60 }), 20)
-  stocked(stock, setup: setup)
+  setup = Setup(notes, 100, stores.map(values => Store { values, capacity: 60 }), bundle)
+  stocked(stock, box_capacity, setup)
 }
 
 pub fn one_store(stock: [Denomination]) -> Rig { kiosk([[10, 20, 50]], stock) }
-pub fn three_stores(stock: [Denomination]) -> Rig { kiosk([[5], [10], [20, 50]], stock) }
+
+pub fn three_stores(stock: [Denomination], bundle: Bundle = 20, box_capacity: Size = 100) -> Rig {
+  kiosk([[5], [10], [20, 50]], stock, bundle, box_capacity)
+}
 
 pub fn sold(number: Size, amount: Size, price: Size, change: Size) -> Job {
   Job { number, phase: :ended(:sold), amount, settled: price, price, change }
