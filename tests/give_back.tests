@@ -1,5 +1,7 @@
 import ../core/samples { fifty, five, ten, twenty }
-import ../recycler { Job, Refusal, Totals }
+import ../machine { Fault }
+import ../recycler { Job, Refusal, Tally, Totals }
+import ../simulator { Mishap }
 import ./rig { Rig, serials }
 import ./sale { sold, three_stores }
 
@@ -118,5 +120,84 @@ test "a full reject box doesn't keep the note back" {
   expect rig.sell(15) fails Refusal.box_full
   expect rig.give_back() == :last_note(20)
   expect rig.machine.take_notes() == notes
+  rig.expect_exact()
+}
+
+test "a note that's slow to feed, snags, slips or gets scuffed is still given back" {
+  var rig = three_stores([])
+  notes = rig.offer([ten, fifty])
+  rig.machine.plan_mishaps([each(Mishap.misfeed, :snag(150), :slip(150, 8), :scuff)])
+  expect rig.give_back() == :last_note(50)
+  expect serials(rig.machine.take_notes()) == [notes[1].serial]
+  expect rig.confirm() == Job { number: 1, phase: :ended(:credited), amount: 10, settled: 10 }
+  rig.expect_exact()
+}
+
+test "notes that stick to the last one come with it, and are no longer in the deposit" {
+  var rig = three_stores([])
+  notes = rig.offer([five, ten, fifty])
+  (extra, value) = each<(u8, Size)>((1, 60), (2, 65))
+  rig.machine.plan_mishaps([:extra(extra, 30)])
+  expect rig.give_back() == :several(Tally { notes: extra + 1, value })
+  expect serials(rig.machine.take_notes()) == serials(notes.last_items(extra + 1))
+  expect rig.driver.counts().totals.returned == value
+  expect rig.confirm().settled == 65 - value
+  rig.expect_exact()
+}
+
+test "if another note follows the last one, the whole deposit is returned" {
+  var rig = three_stores([five])
+  notes = rig.offer([five, ten, fifty])
+  rig.machine.plan_picks([[:extra(1, 400), each(Mishap.smooth, :scuff)]])
+  expect rig.give_back()
+    is :deposit_returned(Job { phase: :ended(:returned), amount: 65, has_lost_track: true, .. })
+  expect serials(rig.machine.take_notes()) == serials(notes)
+  rig.expect_honest()
+}
+
+test "a note that misses the slot isn't said to be back" {
+  var rig = three_stores([])
+  notes = rig.offer([ten, fifty])
+  rig.machine.plan_mishaps([:overshoot])
+  expect rig.give_back()
+    is :deposit_returned(Job { phase: :ended(:returned), amount: 60, has_lost_track: true, .. })
+  expect rig.machine.take_notes() == [notes[0]] and rig.machine.reject_box == [notes[1]]
+  rig.expect_honest()
+}
+
+test "a note that's taken out of a jam is still owed" {
+  var rig = three_stores([])
+  notes = rig.offer([ten, fifty])
+  rig.machine.plan_mishaps([:jam(600)])
+  expect rig.give_back() fails Fault.jammed(_)
+  expect rig.give_back() fails Refusal.needs_recovery
+  expect rig.clear_jam() == [notes[1]]
+  expect rig.recover()
+    == Job { number: 1, phase: :ended(:returned), amount: 60, settled: 10, has_lost_track: true }
+  expect rig.machine.take_notes() == [notes[0]] and rig.driver.counts().totals.returned == 10
+  rig.expect_honest()
+}
+
+test "a drum that won't feed leaves the deposit as it was" {
+  var rig = three_stores([])
+  notes = rig.offer([ten, fifty])
+  rig.machine.plan_mishaps([Mishap.misfeed; 3])
+  expect rig.give_back() fails Fault.feeder_stuck(:drum)
+  expect rig.recover() == Job { number: 1, phase: :accepting, amount: 60 }
+  expect rig.machine.take_notes().is_empty()
+  expect rig.give_back() == :last_note(50) and rig.machine.take_notes() == [notes[1]]
+  rig.expect_exact()
+}
+
+test "a sale's change that's still in the slot doesn't come with the note" {
+  var rig = three_stores([five, ten])
+  notes = rig.offer([twenty])
+  rig.machine.plan_mishaps([Mishap.smooth] + [Mishap.misfeed; 6])
+  expect rig.sell(5) fails Fault.feeder_stuck(:slot)
+  expect rig.give_back() fails Refusal.needs_recovery
+  expect not rig.machine.is_shutter_open
+
+  _ = rig.recover()
+  expect rig.give_back() == :last_note(20) and rig.machine.take_notes() == notes
   rig.expect_exact()
 }

@@ -15,7 +15,7 @@ fn Rig.boot_from(edit self, record: Str, cells: Str) {
   @reboot()
 }
 
-test "an open deposit is still open, and can be sold" {
+test "an open deposit is still open, and can be sold or given back" {
   var rig = stocked([five, ten])
   _ = rig.offer([twenty])
   rig.boot_from(
@@ -25,7 +25,12 @@ test "an open deposit is still open, and can be sold" {
   )
 
   expect rig.recover() == Job { number: 3, phase: :accepting, amount: 20 }
-  expect rig.sell(5) is :made(Job { number: 3, settled: 5, change: 15, .. })
+  if each(true, false) {
+    expect rig.sell(5) is :made(Job { number: 3, settled: 5, change: 15, .. })
+  } else {
+    expect rig.give_back() == :last_note(20)
+  }
+
   rig.expect_exact()
 }
 
