@@ -82,7 +82,7 @@ test "each outcome is true, at whatever point of a call the cover is opened" {
   var start = stocked([five, five]), own = List<Note>()
   if call is not :pay { own = start.offer([ten]) }
   if call is :accept { own.push(start.insert(twenty)) }
-  if call is :sell { own += start.offer([five]) }
+  if call is :sell | :give_back { own += start.offer([five]) }
 
   var operations = 0
   loop {
@@ -100,6 +100,12 @@ test "each outcome is true, at whatever point of a call the cover is opened" {
     if call is :sell {
       expect trial.driver.counts().totals.paid == job.change
       expect job.phase == :ended(:sold) or serials(received) == serials(own)
+    }
+
+    // A note that never came back is still in the job's amount.
+    if call is :give_back {
+      expect job.phase == :ended(:returned) and received.all(note => own.has(note))
+      expect job.amount == 15 or (job.amount == 10 and received.has(own[1]))
     }
 
     match job.phase {

@@ -90,6 +90,39 @@ test "a note that's being accepted is on the drum or back in the slot, or the jo
   )
 }
 
+test "the kiosk is told just what a give-back put in the slot, or that the deposit is returned" {
+  set_time_limit(120s)
+  var start = used_and_stocked()
+  notes = start.offer([twenty, ten, twenty, twenty])
+  with_each_combination(
+    start,
+    (edit trial) => {
+      outcome = trial.give_back()
+      slot = trial.machine.notes_in(:slot)
+      match outcome {
+        :last_note(value) => expect serials(slot) == [notes[3].serial] and value == 20
+        :several(tally) => {
+          expect serials(slot) == serials(notes.last_items(tally.notes))
+          expect tally.notes > 1 and tally.value == value_of(slot)
+        }
+        :deposit_returned(job) => expect job.phase == :ended(:returned) and job.has_lost_track
+      }
+    },
+    (edit trial, job) => {
+      held = copy trial.machine.notes_in(:drum)
+      received = trial.machine.take_notes()
+      expect serials(received).all(serial => serials(notes).has(serial))
+      if job.phase is :accepting {
+        expect job.amount == value_of(held) and job.settled == 0
+        expect serials(held + received) == serials(notes)
+      } else {
+        expect job.phase == :ended(:returned) and job.has_lost_track
+        expect job.amount - job.settled >= 70 - value_of(received)
+      }
+    },
+  )
+}
+
 test "a confirmed deposit is credited in full" {
   set_time_limit(120s)
   with_each_combination(

@@ -77,7 +77,7 @@ test "however often it's tried, a recovery succeeds only if the path is clear" {
     if call is :pay { expect received.is_empty() }
 
     // After a visit the deposit is returned, so the stuck belt may catch one of its notes too.
-    if call is :sell {
+    if call is :sell | :give_back {
       expect serials(received + removed.filter(note => own.has(note))) == serials(own)
     }
 

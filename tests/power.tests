@@ -54,6 +54,26 @@ test "a note that's being accepted ends in the deposit or in the slot" {
   )
 }
 
+test "a note that's being given back is in the slot exactly when it has left the deposit's total" {
+  set_time_limit(120s)
+  var start = stocked([twenty])
+  notes = start.offer([five, ten, twenty])
+  left = start.insert(five)
+  (mishap, kept) = each((Mishap.smooth, 2), (:scuff, 2), (:snag(150), 2), (:extra(1, 20), 1))
+  start.machine.plan_mishaps([mishap])
+  at_every_cut(
+    start,
+    (edit trial) => { _ = trial.give_back() },
+    (edit trial, job) => {
+      held = if job.amount == 35 { notes[..] } else { notes[..kept] }
+      expect job == Job { number: 2, phase: :accepting, amount: value_of(held) }
+      expect trial.machine.notes_in(:drum) == held
+      expect serials(trial.machine.take_notes()) == serials(notes[held.size..] + [left])
+      expect trial.driver.counts().totals.returned == 35 - job.amount
+    },
+  )
+}
+
 test "a deposit that's being confirmed is credited in full, or is still open" {
   set_time_limit(120s)
   var start = Rig()

@@ -56,12 +56,13 @@ pub fn Rig.recover(edit self) -> Job {
   with Machine, Memory = edit @machine { @driver.recover() }
 }
 
-pub type Call = accept | confirm | cancel | pay | sell
+pub type Call = accept | give_back | confirm | cancel | pay | sell
 
 // Makes any of the calls that move notes. A payout is of ten, and so is a sale's change.
 pub fn Rig.make(edit self, call: Call) {
   match call {
     :accept => _ = @accept()
+    :give_back => _ = @give_back()
     :confirm => _ = @confirm()
     :cancel => _ = @cancel()
     :pay => _ = @pay(10)
