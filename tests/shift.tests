@@ -168,6 +168,33 @@ fn Shift.sell(edit self) {
   }
 }
 
+// The customer asks for up to three notes, and leaves each in the slot until the last has come.
+fn Shift.give_back(edit self) {
+  for _ in 0..@rng.between(1, 3) {
+    held = copy @rig.machine.notes_in(:drum)
+    left = @rig.machine.notes_in(:slot).size
+    outcome = @rig.give_back() catch Refusal(refusal) {
+      expect refusal is :no_notes and held.is_empty()
+      return
+    }
+
+    landed = @rig.machine.notes_in(:slot)[left..]
+    match outcome {
+      :last_note(value) => {
+        expect serials(landed) == serials(held.last_items(1)) and value == value_of(landed)
+      }
+      :several(tally) => {
+        expect not @is_calm and tally.notes > 1 and tally.value == value_of(landed)
+        expect serials(landed) == serials(held.last_items(tally.notes))
+      }
+      :deposit_returned(job) => {
+        expect job.phase == :ended(:returned) and job.has_lost_track
+        return
+      }
+    }
+  }
+}
+
 fn Shift.act(edit self) {
   choice = @rng.below(10)
   if choice < 5 {
@@ -175,6 +202,8 @@ fn Shift.act(edit self) {
     while @rig.accept() is :accepted(_) {}
   } else if @rig.driver.job().phase is not :accepting {
     @pay()
+  } else if @rng.below(4) == 0 {
+    @give_back()
   } else if @rng.below(2) == 0 {
     @sell()
   } else if choice < 8 {
@@ -272,6 +301,7 @@ fn Shift.judge(edit self) {
     @given.clear()
   } else if job.phase is :accepting {
     expect serials(@rig.machine.notes_in(:drum)) == serials(@given)
+    expect job.amount == value_of(@given) and job.settled == 0
   }
 
   // Nothing but a payout or a sale gives a customer a note that wasn't theirs.
