@@ -155,6 +155,11 @@ pub fn Ledger.is_booked(self, holder: Holder) -> Bool {
   holder is not :slot or @job.phase.is_payout()
 }
 
+// Whether a piece is on its way from the drum of a deposit that's still open.
+pub fn Ledger.is_giving_back(self) -> Bool {
+  @job.phase is :accepting and @movement is :carrying(Transit { source: :drum, .. })
+}
+
 pub fn Ledger.begin_deposit(edit self) {
   require @job.phase.is_idle()
 
@@ -319,14 +324,10 @@ pub fn Ledger.arrive(edit self) {
       if cargo is :unknown { @rejects.is_exact = false }
     }
     :holder(holder) if not @is_booked(holder) => {
-      @totals.returned += tally.value
-
       // A note that's given back stays in its deposit until here, so one that's lost is still owed.
-      if @job.phase is :accepting {
-        @job.amount -= tally.value
-      } else {
-        @job.settled += tally.value
-      }
+      if @is_giving_back() { @job.amount -= tally.value } else { @job.settled += tally.value }
+
+      @totals.returned += tally.value
     }
     :holder(holder) => if cargo is :verified(note) and @pile(holder).is_counted {
       @piles[holder.index()].notes.push(note)

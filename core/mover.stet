@@ -44,12 +44,17 @@ pub fn Mover.recover(edit self) {
   @settle()
 }
 
-// Only a customer's note adds to a job's amount, and no note changes what has been credited.
+// Only a customer's note adds to a job's amount, and only one that's given back takes from it. No
+// note changes what has been credited.
 spec fn keeps_terms(before: Job, after: Job, source: Holder) -> Bool {
   after.number == before.number
     and after.price == before.price
     and after.change == before.change
-    and (if source is not :slot or before.phase.is_payout() { after.amount == before.amount })
+    and (if source is :drum and before.phase is :accepting {
+      after.amount <= before.amount
+    } else if source is not :slot or before.phase.is_payout() {
+      after.amount == before.amount
+    })
     and if source is not :slot and before.phase is :storing | :ended(_) {
       after.settled == before.settled
     }
@@ -101,7 +106,12 @@ fn Mover.finish_measuring(edit self, source: Holder) -> Route {
 }
 
 fn Mover.finish_delivery(edit self) {
-  claim @ledger.job.amount == old @ledger.job.amount
+  claim if (old @ledger).is_giving_back() {
+    @ledger.job.amount <= old @ledger.job.amount
+  } else {
+    @ledger.job.amount == old @ledger.job.amount
+  }
+
   claim if old @ledger.movement is :carrying(transit)
       and transit.destination is not :holder(:slot) {
     @ledger.job.settled == old @ledger.job.settled
