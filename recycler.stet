@@ -7,7 +7,7 @@ pub module
 
 import ./core/job
 import ./core/journal
-import ./core/ledger
+import ./core/ledger { worth }
 import ./core/mover { Mover }
 import ./core/payout
 import ./core/routing
@@ -158,6 +158,48 @@ pub fn Driver.accept(edit self) -> Intake fails Refusal | machine.Fault | machin
 // the note came back, so don't ask again before looking at it.
 pub fn Driver.give_back(edit self) -> GiveBack fails Refusal | machine.Fault | machine.Offline
     uses machine.Machine, machine.Memory {
+  spec before = old @mover.ledger
+  spec drum = before.piles[1].notes
+
+  // The kiosk is told what has left the top of the drum, and only once that has reached the slot.
+  claim if succeeds {
+    gone = drum[min(@mover.ledger.piles[1].notes.size, drum.size)..]
+    match result {
+      :last_note(value) => gone.size == 1 and value == gone[0].value
+      :several(tally) => gone.size > 1 and tally.notes == gone.size and tally.value == worth(gone)
+      :deposit_returned(job) => job.phase is :ended(:returned) and job.number == before.job.number
+    }
+  }
+
+  claim if succeeds and result is not :deposit_returned(_) {
+    @mover.ledger.job.phase is :accepting
+      and mover.has_given_back(before, @mover.ledger)
+      and mover.has_reached_slot()
+  }
+
+  claim if succeeds { mover.open_shutter returned _ }
+
+  // None of the kiosk's notes is touched.
+  claim before Machine.pick(source) { source is :drum }
+  claim @total_paid() == (old self).total_paid()
+
+  // It's refused for the first reason that applies, and no note moves while any does.
+  claim before Machine.pick(_) {
+    old @is_ready and before.job.phase is :accepting and not drum.is_empty()
+  }
+
+  claim if fails Refusal(_) { Machine.pick never called and Machine.step never called }
+  claim if fails Refusal(_) { identical(self, old self) }
+  claim if fails Refusal(reason) {
+    if not old @is_ready {
+      reason is :needs_recovery
+    } else if before.job.phase is not :accepting {
+      reason is :no_deposit
+    } else {
+      reason is :no_notes and drum.is_empty()
+    }
+  }
+
   @start_on_deposit()
   held = @mover.ledger.pile(:drum).notes.size
   if held == 0 {

@@ -116,7 +116,7 @@ pub fn Ledger.restore(
 
 pub spec fn worth(notes: [Denomination]) -> Int { notes.sum(note => note.value) }
 
-spec fn worth_on_path(movement: Movement) -> Int {
+pub spec fn worth_on_path(movement: Movement) -> Int {
   :carrying(transit) = movement else return 0
   match transit.cargo {
     :verified(note) => note.value
@@ -444,6 +444,9 @@ pub fn Ledger.set_halted(edit self, is_halted: Bool) {
 pub fn Ledger.reconcile(edit self, senses: Senses, after_visit: Bool) {
   require @movement is :still | :flushing(_)
   claim @job == Job { ..old @job, has_lost_track: @job.has_lost_track }
+  claim if @job.phase is :accepting and not @job.has_lost_track {
+    not (old @job.has_lost_track) and @piles[1].notes == old @piles[1].notes
+  }
 
   for holder in holders(@piles.size - 2) {
     if @is_booked(holder) {

@@ -7,7 +7,7 @@ import ../machine { Fault, Holder, Machine }
 import ../setup { Setup }
 import ./job { Job }
 import ./journal { Journal }
-import ./ledger { Ledger, Transit, worth }
+import ./ledger { Ledger, Transit, worth, worth_on_path }
 import ./routing { Route }
 import ./transport
 
@@ -60,11 +60,40 @@ spec fn keeps_terms(before: Job, after: Job, source: Holder) -> Bool {
     }
 }
 
+// Whether the deposit is open, with every note accounted for.
+spec fn is_intact(job: Job) -> Bool { job.phase is :accepting and not job.has_lost_track }
+
+// Whether notes have gone from the top of the drum to the total returned, and the job is the same
+// without them.
+pub spec fn has_given_back(before: Ledger, after: Ledger) -> Bool {
+  drum = before.piles[1].notes
+  kept = after.piles[1].notes.size
+  kept < drum.size
+    and after.piles[1].notes == drum[..kept]
+    and has_returned(before, after, worth(drum[kept..]))
+}
+
+spec fn has_returned(before: Ledger, after: Ledger, value: Int) -> Bool {
+  after.totals.returned == before.totals.returned + value
+    and after.job.amount == before.job.amount - value
+    and after.job.number == before.job.number
+    and after.job.settled == before.job.settled
+}
+
+// Whether the sensors have followed one piece all the way into the slot.
+pub spec fn has_reached_slot() -> Bool {
+  transport.deliver(destination: :holder(:slot), expected: :one_piece) returned true
+}
+
 // Takes the holder's top piece to wherever it belongs. Returns none if the holder won't feed.
 pub fn Mover.move_from(edit self, source: Holder) -> Route? {
   claim keeps_terms(old @ledger.job, @ledger.job, source)
   claim @ledger.totals.paid == old @ledger.totals.paid
     and @ledger.job.phase == old @ledger.job.phase
+
+  claim if succeeds and result is not none and source is :drum and is_intact(@ledger.job) {
+    has_given_back(old @ledger, @ledger) and has_reached_slot()
+  }
 
   for _ in 0..transport.attempts {
     @ledger.begin_pick(source)
@@ -81,6 +110,16 @@ fn Mover.finish_pick(edit self, source: Holder) -> Route? {
     keeps_terms(old @ledger.job, @ledger.job, source)
   }
 
+  claim if succeeds and result is none {
+    @ledger.piles == old @ledger.piles and has_returned(old @ledger, @ledger, 0)
+  }
+
+  claim if succeeds and result is not none and source is :drum and is_intact(@ledger.job) {
+    if old @ledger.movement == :picking(source) {
+      has_given_back(old @ledger, @ledger) and has_reached_slot()
+    }
+  }
+
   if not transport.has_picked() {
     @ledger.abandon_pick()
     @save()
@@ -95,6 +134,12 @@ fn Mover.finish_pick(edit self, source: Holder) -> Route? {
 fn Mover.finish_measuring(edit self, source: Holder) -> Route {
   claim if old @ledger.movement == :measuring(source) {
     keeps_terms(old @ledger.job, @ledger.job, source)
+  }
+
+  claim if succeeds and source is :drum and is_intact(@ledger.job) {
+    if old @ledger.movement == :measuring(source) {
+      has_given_back(old @ledger, @ledger) and has_reached_slot()
+    }
   }
 
   reading = transport.measure(@setup)
@@ -115,6 +160,16 @@ fn Mover.finish_delivery(edit self) {
   claim if old @ledger.movement is :carrying(transit)
       and transit.destination is not :holder(:slot) {
     @ledger.job.settled == old @ledger.job.settled
+  }
+
+  claim if succeeds and is_intact(@ledger.job) { is_intact(old @ledger.job) }
+  claim if succeeds
+      and is_intact(@ledger.job)
+      and old @ledger.movement is :carrying(transit)
+      and transit is Transit { source: :drum, destination: :holder(:slot), .. } {
+    @ledger.piles[1].notes == old @ledger.piles[1].notes
+      and has_returned(old @ledger, @ledger, worth_on_path(old @ledger.movement))
+      and (transit.cargo is :unknown or has_reached_slot())
   }
 
   if @ledger.movement is :carrying(transit) and not @carry(transit) {
@@ -188,7 +243,8 @@ pub fn Mover.settle(edit self) {
       :storing => @ledger.job.phase == :ended(if before.price is none { :credited } else { :sold })
       :withdrawing if before.price is not none =>
         @ledger.job.phase is :accepting | :ended(:returned)
-      :accepting if not before.has_lost_track => @ledger.job == before
+      :accepting if not before.has_lost_track => identical(@ledger, old @ledger)
+      :accepting => @ledger.job.phase is :ended(:returned)
       else => true
     }
   }
