@@ -32,6 +32,13 @@ fn Kiosk.offer(edit self, notes: [Denomination]) {
   }
 }
 
+fn Kiosk.give_back(edit self) {
+  outcome = with Machine, Memory = edit @machine { @driver.give_back() }
+  if outcome is :deposit_returned(job) { return @report(job) }
+  Console.print("  back comes {outcome}, which leaves {@driver.job().amount}")
+  @empty_slot()
+}
+
 fn Kiosk.confirm(edit self) {
   @report(with Machine, Memory = edit @machine { @driver.confirm() })
 }
@@ -83,6 +90,10 @@ fn Kiosk.report(edit self, job: Job) {
   :ended(ending) = job.phase else panic("no deposit is left open here")
   Console.print("  job {job.number}: {ending}, {job.settled} of {job.amount}")
   if ending is :sold { Console.print("  the change is {job.change}") }
+  @empty_slot()
+}
+
+fn Kiosk.empty_slot(edit self) {
   for note in @machine.take_notes() {
     Console.print("  the customer takes a {note.value}, serial {note.serial}")
   }
@@ -94,8 +105,9 @@ fn main() {
   kiosk.offer([five, five, five, ten, ten, ten, ten])
   kiosk.confirm()
 
-  Console.print("Bo changes his mind.")
+  Console.print("Bo puts in a 20 by mistake, and then changes his mind altogether.")
   kiosk.offer([ten, twenty])
+  kiosk.give_back()
   kiosk.cancel()
 
   Console.print("Cy pays 20 for 10, and two notes of her change stick together.")
