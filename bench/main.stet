@@ -1,6 +1,6 @@
 // Fills the largest machine that a setup allows, restarts it and pays it all out again. Then it
-// refills it and makes a sale. It times each part. The optional argument is how many notes a store
-// holds. The times include the simulator.
+// refills it, gives a deposit back note by note and makes a sale. It times each part. The optional
+// argument is how many notes a store holds. The times include the simulator.
 import ../machine { Machine, Memory, max_stores }
 import ../recycler { Driver }
 import ../setup { Denomination, Setup, Store, max_bundle }
@@ -49,6 +49,21 @@ fn pay_all(edit driver: Driver, edit machine: Simulator, capacity: Int) {
   }
 }
 
+// Gives back every note of the open deposit, and takes them in again.
+fn time_give_back(edit driver: Driver, edit machine: Simulator) {
+  start = Clock.monotonic()
+  with Machine, Memory = edit machine {
+    for _ in 0..max_bundle {
+      if driver.give_back() is not :last_note(_) { panic("a note didn't come back alone") }
+    }
+  }
+
+  Console.print("give back {max_bundle} notes: {(Clock.monotonic() - start) / max_bundle} a note")
+  with Machine, Memory = edit machine {
+    while driver.accept() is :accepted(_) {}
+  }
+}
+
 // Times the offers for the largest deposit, and then its sale.
 fn time_sale(edit driver: Driver, edit machine: Simulator, setup: Setup) {
   // Paying out a bundle makes room for the deposit.
@@ -58,6 +73,8 @@ fn time_sale(edit driver: Driver, edit machine: Simulator, setup: Setup) {
   with Machine, Memory = edit machine {
     while driver.accept() is :accepted(_) {}
   }
+
+  time_give_back(edit driver, edit machine)
 
   var slowest = 0s
   for price in 0..=total by 499 {

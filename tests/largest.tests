@@ -49,3 +49,13 @@ test "the largest deposit is sold with the largest bundle as its change" {
   expect change.size == max_bundle and value_of(change) == stock
   rig.expect_exact()
 }
+
+test "the largest deposit is given back note by note, into a slot that nobody empties" {
+  notes = List.filled_by(max_stores, i => Denomination { value: i + 1, length: 110 + 80 * i / 7 })
+  stores = notes.map(note => Store { values: [note.value], capacity: 0xffff })
+  var rig = Rig(setup: Setup(notes, 100, stores, max_bundle))
+  deposit = rig.offer(List.filled_by(max_bundle, i => notes[i % max_stores]))
+  for note in reverse deposit { expect rig.give_back() == :last_note(note.value) }
+  expect rig.machine.take_notes() == deposit.reversed() and rig.driver.job().amount == 0
+  rig.expect_exact()
+}
