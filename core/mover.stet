@@ -87,6 +87,7 @@ pub spec fn has_reached_slot() -> Bool {
 
 // Takes the holder's top piece to wherever it belongs. Returns none if the holder won't feed.
 pub fn Mover.move_from(edit self, source: Holder) -> Route? {
+  claim before Machine.pick(picked) { picked == source }
   claim keeps_terms(old @ledger.job, @ledger.job, source)
   claim @ledger.totals.paid == old @ledger.totals.paid
     and @ledger.job.phase == old @ledger.job.phase
@@ -210,6 +211,7 @@ pub fn check_box() {
 
 // Moves everything out of the holder. It goes by the sensor, since the pile may have no count.
 fn Mover.drain(edit self, source: Holder) {
+  claim before Machine.pick(picked) { picked == source }
   claim keeps_terms(old @ledger.job, @ledger.job, source)
   claim if (old @ledger.job).is_sold() { close_shutter never called }
   claim @ledger.totals.paid == old @ledger.totals.paid
@@ -237,6 +239,8 @@ pub fn Mover.settle(edit self) {
   }
 
   claim if before.is_sold() { close_shutter never called }
+  claim if succeeds { open_shutter returned _ }
+  claim before Machine.pick(source) { source is :drum or before.phase is :withdrawing }
 
   claim if succeeds {
     match before.phase {
@@ -271,6 +275,9 @@ pub fn Mover.settle(edit self) {
 }
 
 fn Mover.end_by_draining(edit self, source: Holder) {
+  claim before Machine.pick(picked) { picked == source }
+  claim if succeeds { not @ledger.job.phase.is_payout() }
+
   @drain(source)
   @ledger.reconcile(transport.sense(), false)
   @ledger.end_phase()
