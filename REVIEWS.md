@@ -37,3 +37,34 @@ Each of these was seen. They look deliberate, but could hurt someone.
 7. **Should one bad bit stop the machine?** With a bit flipped in one stored note's byte, the driver won't load. Every store has to be emptied, and the totals and job numbers start again.
 8. **Is a good note in the reject box acceptable where stores overlap?** Stores of one place take `[5, 10]` and `[10, 20]`, and hold a 5 and a 10. A power cut 1,200 operations into `pay(15)` ends with the 5 in the reject box and the second store empty.
 9. **Is the slip of a millimeter acceptable?** Blank paper of 141 mm, which is 3 mm short of a 50, is accepted as one with `:slip(120, 1)`.
+
+## 2027-01-09, a second look at the same code (a5a34f6)
+One more bug, which is rare. The first question below could cost more than any bug so far. The bugs and questions above are still open, and aren't repeated.
+
+### What was tried
+The first review kept to what the simulator does, so this one tried what else a board may do.
+- Ten million turns of the project's shifts on 100,000 machines, with a harsher copy of the simulator. Operations were done and then reported as `Offline`, the power came back by itself, and writes tore in six ways. The head was noisy, the cover was opened and closed inside a call, and payouts were snatched as the shutter opened. All were right, once visits no longer left a note out of sight (question 5 above).
+- One wrong sensor bit at every reading of each kind of call, and each of those sensors stuck on and off (234,650 runs). The driver never panicked, but see questions 1 to 3.
+- Books from the two oldest releases, saved at every power cut of a deposit, a confirm and a payout. All came out exact. Today's books load in the release before give-backs and not in the one before sales, as the README says.
+- Sheets that pass for one note, changed setups, two drivers, an old copy of the memory, power cuts in `install`, the benchmark's smallest arguments, and `stet release`.
+- Up to twenty notes in one pick. Ten in a row, or a receipt of 1,100 mm, can give a jam where nothing is stuck. For the notes, calling `recover` again brought them all back.
+
+Each case has the ticket's machine, as above.
+
+### Bug
+1. **The kiosk is told that a note is back while it's still on the drum.** It takes a very thin sheet that clings to the note on the way in, and parts from it on the way out.
+   - Input: deposit a 10. Lay a piece of film in the slot, `Note { serial: 999, value: 0, length: 144, thickness: 10 }`, and a 50 on it. Call `plan_mishaps([:extra(1, 0)])`, and `accept` gives `:accepted(50)`. Call `give_back`, with no mishap.
+   - Right: the 50 is in the slot, or the kiosk isn't told that it is. That's the ticket's first must-hold, and rule 13. What came off the drum was a tenth as thick as a note.
+   - Seen: `:last_note(50)`, with only the film in the slot. The deposit is open at 10 without `has_lost_track`, and the 50 is counted as returned. A confirm then credits 10, sets `has_lost_track` and sends both notes to the reject box, so the customer is out 50.
+   - Also: a sheet of 20 micrometers does the same on a note of 90. So do two blank sheets of 50 that were accepted as a 5 after a 20 and a 50: the second give-back says 50, and gives a blank sheet.
+   - Also: if the film stays on a 10 as far as its store, a payout sends the film alone to the reject box. That's counted as a 10 and called exact, against rule 5. The payout was right.
+
+### For the owner to decide
+Each of these was seen. The first three fall in the README's gap that sensors never lie, and used a provider that changes one bit of the simulator's readings.
+1. **Should a failed slot sensor hand out the stores?** Store fifteen 10s, and have the slot always read as empty. `pay(10)` moves all fifteen to the slot, opens the shutter on 150, and is refused with `no_change`. Selling a 20 at 10 shows the 150 and the 20, and gives `:deposit_returned`. Just one such reading, right after the first note lands, makes `pay(10)` show 20 and report 10 paid. These jobs have `has_lost_track`, but the money is already out.
+2. **Should one wrong reading of the drum keep a canceled note?** Deposit a 20 and cancel, with the drum reading as empty in the call's second reading only. The 20 goes to the kiosk's store. The job says 0 of 20 returned, without `has_lost_track`.
+3. **Should one wrong reading be believed elsewhere?** If a store reads as empty once after a move, its whole value goes to `uncertain`, and an open deposit is returned. If the slot's gate sensor reads as clear once under a note's last 100 mm, a give-back or a cancel reports that note as back, and opens the shutter with it on the path.
+4. **Should one payout be able to empty a store into the reject box?** Store forty 10s, and restart with a thickness of 112 in place of 100, as a head that has drifted would also have it. The books load. `pay(10)` rejects all forty, one by one, and is refused with `no_change`.
+5. **Should looking inside after a power cut cost a payout's notes?** With twenty 5s stored, cut the power 14,000 operations into `pay(100)`. Open and close the cover, and touch nothing. The recovery sends 19 good notes to the reject box, and 95 is `uncertain`.
+6. **Should a confirm credit a drum that reads as empty?** Deposit a 50, then load and recover a second driver. Cancel by the first, take the 50, and confirm by the second. It credits 50 with `has_lost_track`. The README doesn't say to keep to one driver.
+7. **Is a feeder's gap sure to stay under 600 mm?** The driver copes with 599, well past the 400 that it asks for. At 600 (`:extra(1, 728)`), `pay(10)` shows 20, and reports 10 paid with no warning.
