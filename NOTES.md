@@ -1,7 +1,7 @@
 # Notes
 
 ## Open questions about the spec
-- **What if other notes stick to the last one as it's given back?** They all go to the slot, since only a verified note may go back on the drum. If they can be counted, the deposit stays open without them, and the kiosk is told how many came and what they're worth. The alternative is to return the whole deposit.
+None.
 
 ## Rules that must always hold
 1. I'm shown a payout only when its verified notes total exactly what was asked for.
@@ -51,6 +51,7 @@
 - A give-back puts the note that was accepted last, of those still in the deposit, on top of whatever is in the slot, and opens the shutter. The kiosk is told its value, which leaves the deposit's total and joins the total returned.
 - The deposit stays open under its number, even with no notes left. From then on everything goes by the notes that are still in it, including the room on the drum and in the stores. A note that's put in again counts as a new one.
 - A give-back is refused, with no note moved, for the first of these that applies: a recovery is due, no deposit is open, or the deposit has no notes.
+- Notes that stick to the last one as it's given back go to the slot with it. If they can be counted, the deposit stays open without them, and the kiosk is told how many came and what they're worth.
 - A note that's scuffed on its way out is still given back. A drum that won't feed is a fault, and the recovery leaves the deposit as it was.
 - A note leaves the deposit's total only once it has reached the slot. If the driver loses track of it or the cover is opened before then, the deposit is returned, and that note is part of the job's amount.
 - A recovery finishes a give-back whose note had been picked, and doesn't start one otherwise. The deposit's total says which happened.
