@@ -72,6 +72,19 @@ pub data Counts { drum: Pile, stores: List<Pile>, rejects: Rejects, totals: Tota
 
 // A copy would have books of its own for the same machine, so there can't be one.
 pub unique type Driver { mover: Mover, is_ready: Bool }
+  // Any failure but a refusal makes a recovery due, and nothing else does.
+  claim every pub method except [recover] {
+    if old @is_ready { @is_ready == (succeeds or fails Refusal(_)) } else { not @is_ready }
+  }
+  // While one is due, every other call is refused for that reason, and nothing moves.
+  claim every pub method except [recover] {
+    if not old @is_ready {
+      fails Refusal.needs_recovery
+        and Machine.pick never called
+        and Machine.step never called
+        and Machine.set_shutter never called
+    }
+  }
 
 // The number of bytes that `Memory` has to have.
 pub fn memory_size(setup: Setup) -> Size { journal.memory_size(setup) }
@@ -102,6 +115,8 @@ pub fn Driver.load(take setup: Setup) -> Driver fails journal.MemoryError | mach
 // That may be one whose outcome the caller already has, so go by its number.
 pub fn Driver.recover(edit self) -> Job fails journal.MemoryError | machine.Fault | machine.Offline
     uses machine.Machine, machine.Memory {
+  claim @is_ready == succeeds
+
   @is_ready = false
   @mover.recover()
   @is_ready = true

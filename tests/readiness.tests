@@ -2,6 +2,7 @@
 import ../core/samples { fifty, five, ten }
 import ../machine { Fault, Offline }
 import ../recycler { Refusal }
+import ./rig { Call }
 import ./sale { three_stores }
 
 test "a power cut at the very start of a call makes a recovery due" {
@@ -23,4 +24,38 @@ test "so does a cover that was opened before the call" {
   _ = rig.clear_jam()
   expect rig.accept() fails Fault.cover_opened
   expect rig.give_back() fails Refusal.needs_recovery
+}
+
+test "whichever call fails, and however early, every call is refused until a recovery succeeds" {
+  call = each(Call.all)
+  is_power_cut = each(true, false)
+  var start = three_stores([ten])
+  if call is not :pay { _ = start.offer([ten, fifty]) }
+  if call is :accept { _ = start.insert(five) }
+  for operations in 0..20 {
+    var trial = start.duplicate()
+    if is_power_cut {
+      trial.machine.cut_power_after(operations)
+      expect trial.make(call) fails Offline {}
+      trial.machine.restore_power()
+    } else {
+      trial.machine.open_cover_after(operations)
+      expect trial.make(call) fails Fault.cover_opened
+      expect trial.recover() fails Fault.cover_opened
+      trial.machine.close_cover()
+    }
+
+    before = trial.machine.operations
+    expect trial.accept() fails Refusal.needs_recovery
+    expect trial.give_back() fails Refusal.needs_recovery
+    expect trial.confirm() fails Refusal.needs_recovery
+    expect trial.cancel() fails Refusal.needs_recovery
+    expect trial.sell(60) fails Refusal.needs_recovery
+    expect trial.pay(10) fails Refusal.needs_recovery
+    expect trial.machine.operations == before
+
+    _ = trial.recover()
+    _ = trial.machine.take_notes()
+    expect trial.accept() == :slot_empty
+  }
 }
