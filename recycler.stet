@@ -12,7 +12,7 @@ import ./core/mover { Mover }
 import ./core/payout
 import ./core/routing
 import ./core/transport
-import ./machine { Fault, Machine }
+import ./machine { Fault, Machine, Senses }
 import ./setup { Setup, Value }
 
 // Gates and the shutter move only through the functions that have claims about when they may.
@@ -152,7 +152,7 @@ pub fn Driver.accept(edit self) -> Intake fails Refusal | machine.Fault | machin
   claim @total_paid() == (old self).total_paid()
 
   @check_ready()
-  senses = transport.sense()
+  senses = @sense()
   if not senses.has_notes(:slot) { return :slot_empty }
   if senses.is_box_full { fail Refusal.box_full }
 
@@ -361,7 +361,7 @@ fn Driver.prepare_change(edit self, price: Size) {
 
 // Closes the shutter on an empty slot, unless a payout of the amount has to be refused.
 fn Driver.prepare_payout(edit self, amount: Size) {
-  if transport.sense().is_box_full { fail Refusal.box_full }
+  if @sense().is_box_full { fail Refusal.box_full }
   if not @can_pay(amount) { fail Refusal.no_change }
 
   // The slot is checked with the shutter closed, so that nothing can be added to it afterward.
@@ -382,6 +382,14 @@ fn Driver.start_on_deposit(edit self) {
 
 fn Driver.check_ready(self) {
   if not @is_ready { fail Refusal.needs_recovery }
+}
+
+// Reads the sensors for a call that may yet be refused. If that fails, a recovery is due.
+fn Driver.sense(edit self) -> Senses {
+  was_ready = replace(edit @is_ready, false)
+  senses = transport.sense()
+  @is_ready = was_ready
+  senses
 }
 
 fn Driver.settle(edit self) {
