@@ -1,0 +1,51 @@
+// A film may cling to a note on its way in, and part from it later.
+import ../core/samples { fifty, ten }
+import ../recycler { Job, Refusal }
+import ../simulator { Mishap, Note }
+import ./rig { Rig, serials, value_of }
+import ./sale { three_stores }
+
+fn film_for(note: Note, thickness: u16 = 10) -> Note {
+  Note { serial: -note.serial, value: 0, length: note.length, thickness }
+}
+
+// Lays the sheets in the slot and has them accepted as one note. They land in the other order.
+fn Rig.offer_together(edit self, sheets: [Note]) {
+  for sheet in sheets { @machine.insert(sheet) }
+  @machine.plan_mishaps([:extra(1, 0)])
+  expect @accept() == :accepted(value_of(sheets))
+}
+
+test "a film isn't given back as the last note" {
+  var rig = three_stores([])
+  first = rig.offer([ten])[0]
+  note = rig.machine.print(fifty)
+  rig.offer_together([film_for(note), note])
+  expect rig.give_back()
+    is :deposit_returned(Job { phase: :ended(:returned), amount: 60, has_lost_track: true, .. })
+  expect rig.machine.take_notes() == [film_for(note), note, first]
+  rig.expect_honest()
+}
+
+test "a note that's as thin as it may be is given back, even if it's scuffed" {
+  var rig = three_stores([])
+  _ = rig.offer([ten])
+  thin = Note { ..rig.machine.print(fifty), thickness: 90 }
+  rig.machine.insert(thin)
+  expect rig.accept() == :accepted(50)
+  rig.machine.plan_mishaps([each(Mishap.smooth, :scuff)])
+  expect rig.give_back() == :last_note(50)
+  expect serials(rig.machine.take_notes()) == [thin.serial]
+  rig.expect_exact()
+}
+
+test "a film from a store isn't counted in the reject box as a note" {
+  var rig = three_stores([])
+  note = rig.machine.print(ten)
+  rig.offer_together([note, film_for(note)])
+  rig.machine.plan_mishaps([:extra(1, 0)])
+  _ = rig.confirm()
+  expect rig.pay(10) fails Refusal.no_change
+  rig.expect_honest()
+  expect not rig.driver.counts().stores[1].is_counted and not rig.driver.counts().rejects.is_exact
+}
