@@ -51,6 +51,11 @@ pub fn route(setup: Setup, ledger: Ledger, source: Holder, reading: Reading) -> 
     reading is :measured(profile) and profile.identify(setup) == note
   }
 
+  // Whatever the books count as a note is as thick as one somewhere.
+  claim if result.verdict is not :unknown {
+    reading is :measured(profile) and 10 * Int(profile.thickest) >= 9 * setup.thickness
+  }
+
   claim if result.destination is :holder(:drum | :store(_)) { result.verdict is :verified(_) }
 
   // No holder is sent more than the books say it has room for, or a value that it doesn't take.

@@ -49,3 +49,26 @@ test "a film from a store isn't counted in the reject box as a note" {
   rig.expect_honest()
   expect not rig.driver.counts().stores[1].is_counted and not rig.driver.counts().rejects.is_exact
 }
+
+test "whatever clings to the notes, each one that's said to be back is in the slot" {
+  var rig = three_stores([]), deposit = List<Note>()
+  for denomination in [ten, fifty] {
+    note = Note { ..rig.machine.print(denomination), thickness: 90 }
+    film = film_for(note, each(1, 20))
+    rig.offer_together(if each(true, false) { [film, note] } else { [note, film] })
+    deposit.push(note)
+  }
+
+  feeds: List<Mishap> = [:smooth, :scuff, :extra(1, 0), :extra(1, 30)]
+  rig.machine.plan_mishaps([each(feeds), each(feeds)])
+  while not deposit.is_empty() {
+    count = match rig.give_back() {
+      :last_note(_) => 1
+      :several(tally) => tally.notes
+      :deposit_returned(_) => deposit.size
+    }
+
+    received = rig.machine.take_notes().filter(note => note.value > 0)
+    expect serials(received) == serials(deposit.split_off(deposit.size - count))
+  }
+}
