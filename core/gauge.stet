@@ -75,6 +75,9 @@ pub fn Profile.count_taken(self, setup: Setup, stack: [Denomination]) -> Size? {
     return if note == top { 1 } else { none }
   }
 
+  // A film that came in with a note has parted from it, and the note may still be in the stack.
+  if 10 * Int(@thickest) < 9 * setup.thickness { return none }
+
   // A note that's torn or dirty is still just one note.
   error_per_note = length_tolerance + slip_tolerance
   if not @is_layered(setup) and @length <= max_length + error_per_note { return 1 }

@@ -34,6 +34,11 @@ test "a taped or holed note isn't identified, but counts as one" {
   expect profile.count_taken(small_machine(), [ten, five]) == 1
 }
 
+test "a piece that nowhere reaches nine tenths of the paper's thickness isn't counted" {
+  expect profile_of([(120, each(0, 10, 89))]).count_taken(small_machine(), [five]) is none
+  expect profile_of([(110, 90)]).count_taken(small_machine(), [five]) == 1
+}
+
 test "two notes are counted however far they overlap" {
   overlap = each(0..=120)
   sheet: u16 = each(90, 100, 110)

@@ -52,8 +52,10 @@ test "a doubtful note goes back to the customer, or to the reject box if it's th
   expect route(small_machine(), ledger, :slot, reading_of(ten, 70)) == handed_back(:unrecognized)
 
   ledger.cancel_deposit()
-  expect route(small_machine(), ledger, :drum, reading_of(ten, 70))
+  expect route(small_machine(), ledger, :drum, reading_of(ten, 130))
     == Route { verdict: :doubtful(1), destination: :holder(:slot) }
+  expect route(small_machine(), ledger, :drum, reading_of(ten, 70))
+    == Route { verdict: :unknown, destination: :holder(:slot) }
 
   _ = move(edit ledger, :drum, ten)
   ledger.end_phase()
