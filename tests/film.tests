@@ -1,5 +1,5 @@
 // A film may cling to a note on its way in, and part from it later.
-import ../core/samples { fifty, ten }
+import ../core/samples { fifty, five, ten }
 import ../recycler { Job, Refusal }
 import ../simulator { Mishap, Note }
 import ./rig { Rig, serials, value_of }
@@ -51,7 +51,8 @@ test "a film from a store isn't counted in the reject box as a note" {
 }
 
 test "whatever clings to the notes, each one that's said to be back is in the slot" {
-  var rig = three_stores([]), deposit = List<Note>()
+  var rig = three_stores([])
+  var deposit = rig.offer([five])
   for denomination in [ten, fifty] {
     note = Note { ..rig.machine.print(denomination), thickness: 90 }
     film = film_for(note, each(1, 20))
@@ -59,8 +60,10 @@ test "whatever clings to the notes, each one that's said to be back is in the sl
     deposit.push(note)
   }
 
-  feeds: List<Mishap> = [:smooth, :scuff, :extra(1, 0), :extra(1, 30)]
-  rig.machine.plan_mishaps([each(feeds), each(feeds)])
+  rig.machine.plan_picks(List.filled_by(2, _ => {
+    [each(Mishap.smooth, :extra(1, 0), :extra(1, 30)), each(Mishap.smooth, :scuff)]
+  }))
+
   while not deposit.is_empty() {
     count = match rig.give_back() {
       :last_note(_) => 1
@@ -71,4 +74,16 @@ test "whatever clings to the notes, each one that's said to be back is in the sl
     received = rig.machine.take_notes().filter(note => note.value > 0)
     expect serials(received) == serials(deposit.split_off(deposit.size - count))
   }
+}
+
+test "films don't pass for the last note, even if tape makes them as thick as one in places" {
+  var rig = three_stores([])
+  notes = rig.offer([five]) + [rig.machine.print(ten), rig.machine.print(fifty)]
+  rig.offer_together([film_for(notes[1]), notes[1]])
+  rig.offer_together([notes[2], film_for(notes[2])])
+  expect rig.give_back() == :last_note(50)
+
+  rig.machine.plan_picks([[:extra(1, 0), :scuff]])
+  expect rig.give_back() is :deposit_returned(Job { amount: 15, has_lost_track: true, .. })
+  expect serials(rig.machine.take_notes().filter(note => note.value > 0)) == serials(notes)
 }
