@@ -1,7 +1,7 @@
 # Notes
 
 ## Open questions about the spec
-None.
+- **Should a piece that's mostly too thin be counted, if some of it is thick enough?** It isn't. The ticket rules out only a piece that nowhere reaches nine tenths, but films with tape on them do reach that, and were reported as the last note, against rule 13. The cost is that a real note that's worn that thin over half of its length puts its holder in doubt.
 
 ## Rules that must always hold
 1. I'm shown a payout only when its verified notes total exactly what was asked for.
@@ -32,7 +32,7 @@ None.
 - Attendants are trusted to empty a store or the reject box or leave it alone, and to take jammed notes right out. If they take some or push one in, the count is wrong but called exact, until a pick disagrees or the holder is empty, and a store can be overfilled. Payouts stay exact. Notes that they take from the slot during a cancel or a give-back still count as returned.
 - A pick, a measurement and a delivery are each tried three times. A store that won't feed is left out of that payout.
 - Up to four notes that stick together are counted exactly, if the piece is under 400 mm long. A piece that can't be counted, or that a jam keeps from being measured, puts its whole store in doubt. So does a doubtful one that's on the path when the cover is opened.
-- A piece that nowhere reaches nine tenths of the paper's thickness can't be counted. On a give-back, the whole deposit is then returned.
+- A piece that nowhere reaches nine tenths of the paper's thickness can't be counted, and nor can one that's thinner than that for over half of its length. On a give-back, the whole deposit is then returned.
 - A store in doubt neither takes nor pays notes until an attendant has emptied it. Its value moves to `uncertain`, and stays there.
 - Stores are refilled by depositing notes. A note goes to the store with room that takes the fewest denominations.
 - Stores whose values partly overlap aren't packed as tightly as they could be. If one takes 5s and 10s and has one place left, and the next takes 10s and 20s, a 10 takes the only place for a 5. So a deposit of a 5 and then a 10 has the 10 handed back, and a withdrawn payout or a sale can leave a good 5 to go to the reject box.

@@ -10,6 +10,8 @@ pub data Profile {
   length: Size = 0,
   thinnest: u16 = 0xffff,
   thickest: u16 = 0,
+  // How much of the length is thinner than any note.
+  thin_length: Size = 0,
   // The sheets' lengths added together. It's none if some part wasn't a whole number of sheets.
   paper: Size? = 0,
 }
@@ -19,6 +21,7 @@ pub fn Profile.add(edit self, reading: u16, sheet: Thickness) {
   @length += 1
   @thinnest = min(@thinnest, reading)
   @thickest = max(@thickest, reading)
+  if 10 * Int(reading) < 9 * sheet { @thin_length += 1 }
   @paper = if @paper is some(paper) and sheets_in(reading, sheet) is some(sheets) {
     paper + sheets
   } else {
@@ -76,7 +79,8 @@ pub fn Profile.count_taken(self, setup: Setup, stack: [Denomination]) -> Size? {
   }
 
   // A film that came in with a note has parted from it, and the note may still be in the stack.
-  if 10 * Int(@thickest) < 9 * setup.thickness { return none }
+  // Tape can make it as thick as a note in places, but not for most of its length.
+  if 10 * Int(@thickest) < 9 * setup.thickness or 2 * @thin_length > @length { return none }
 
   // A note that's torn or dirty is still just one note.
   error_per_note = length_tolerance + slip_tolerance
