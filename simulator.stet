@@ -36,6 +36,9 @@ pub type Part = gate(Holder) | shutter | belt
 // A note on the path. `turned_at` is the sensor of the gate that it has gone into.
 type Sheet { note: Note, lag: Int, turned_at: Int? = none }
 
+// A holder that reads as empty from one reading on, and up to another if its sensor comes right.
+type Blindness { holder: Holder, from: Size, until: Size? }
+
 pub type Simulator {
   setup: Setup,
   box_capacity: Size,
@@ -59,6 +62,9 @@ pub type Simulator {
   pub readonly operations: Size = 0,
   power_fails_at: Size? = none,
   cover_opens_at: Size? = none,
+  // Counts the times that the sensors have been read, which includes each step of the belt.
+  pub readonly readings: Size = 0,
+  blindness: Blindness? = none,
   notes_printed: Size = 0,
 }
 
@@ -119,6 +125,15 @@ pub fn Simulator.cut_power_after(edit self, operations: Size) {
 
 pub fn Simulator.restore_power(edit self) { @power_fails_at = none }
 
+// Has the holder read as empty once this many more readings have been taken. That lasts for `count`
+// readings, or else until it's mended.
+pub fn Simulator.blind_sensor(edit self, holder: Holder, after: Size = 0, count: Size? = none) {
+  from = @readings + after
+  @blindness = Blindness { holder, from, until: count.map(readings => from + readings) }
+}
+
+pub fn Simulator.mend_sensor(edit self) { @blindness = none }
+
 pub fn Simulator.open_cover(edit self) {
   @cover = :open
   @cover_opens_at = none
@@ -166,14 +181,14 @@ pub fn Simulator.empty_box(edit self) -> List<Note> {
 pub Simulator is Machine {
   fn sense(edit self) -> Senses {
     @draw_power()
-    @senses()
+    @take_reading()
   }
 
   fn step(edit self, direction: Direction) -> Senses {
     if @cover is :open { panic("the belt ran with the cover open") }
     @draw_power()
     if @grips(direction) { @move_sheets(direction) }
-    @senses()
+    @take_reading()
   }
 
   fn pick(edit self, source: Holder) {
@@ -241,6 +256,16 @@ fn Simulator.draw_power(edit self) {
   if @power_fails_at == @operations { fail Offline {} }
   if @cover_opens_at == @operations { @open_cover() }
   @operations += 1
+}
+
+fn Simulator.take_reading(edit self) -> Senses {
+  var senses = @senses()
+  if @blindness is some(blind) and blind.from <= @readings < (blind.until else Int.max_value()) {
+    senses.occupied &= ~(u32(1) << blind.holder.index())
+  }
+
+  @readings += 1
+  senses
 }
 
 // How far behind the first note's front each note of a pick comes.

@@ -99,6 +99,20 @@ test "a double can overshoot" {
 expect lags([:extra(2, 10), :scuff, :extra(1, 300)]) == [0, 10, 20, 320]
 expect lags([:extra(1, 10), :misfeed]) == []
 
+test "a holder can read as empty for a while, or until its sensor is mended" {
+  var machine = loaded()
+  (count, expected) =
+    each<(Size?, List<Bool>)>((1, [true, false, true]), (none, [true, false, false]))
+  machine.blind_sensor(:slot, after: 1, count)
+  with Machine = edit machine {
+    readings = [Machine.sense(), Machine.step(:forward), Machine.sense()]
+    expect readings.map(senses => senses.has_notes(:slot)) == expected
+  }
+
+  machine.mend_sensor()
+  with Machine = edit machine { expect Machine.sense().has_notes(:slot) }
+}
+
 test "a power cut can tear a write" {
   var machine = loaded()
   machine.cut_power_after(1)
