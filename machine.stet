@@ -65,6 +65,8 @@ pub type Fault =
   | shutter_stuck
   | box_full
   | cover_opened
+  // The slot or the drum reads as empty, though the books show notes shut in it.
+  | reads_empty(Holder)
 
 Fault is Shown {
   fn text(self) -> Text {
@@ -75,6 +77,7 @@ Fault is Shown {
       :shutter_stuck => "the shutter is stuck"
       :box_full => "the reject box is full"
       :cover_opened => "the cover has been opened"
+      :reads_empty(holder) => "{holder.label()} reads as empty, but should have notes in it"
     }
   }
 }

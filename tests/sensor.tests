@@ -1,0 +1,107 @@
+// The slot or the drum reads as empty when it isn't.
+import ../core/samples { ten, twenty }
+import ../machine { Fault, Holder, Offline }
+import ../recycler { Job, Pile, Refusal }
+import ../setup { Denomination }
+import ./rig { Rig, serials, value_of }
+import ./sale { three_stores }
+
+test "a slot that reads as empty stops a payout or a sale, until its sensor comes right" {
+  var rig = three_stores([ten; 15])
+  is_sale = each(false, true)
+  if is_sale { _ = rig.offer([twenty]) }
+  rig.machine.blind_sensor(:slot)
+  expect rig.make(if is_sale { :sell } else { :pay }) fails Fault.reads_empty(:slot)
+  expect rig.recover() fails Fault.reads_empty(:slot)
+  expect not rig.machine.is_shutter_open and value_of(rig.machine.notes_in(:slot)) == 10
+
+  rig.machine.mend_sensor()
+  expect rig.recover()
+    == if is_sale {
+      Job { number: 16, phase: :accepting, amount: 20 }
+    } else {
+      Job { number: 16, phase: :ended(:not_paid), amount: 10 }
+    }
+
+  expect rig.driver.counts().stores[1] == Pile { notes: List.filled(15, ten) }
+  rig.expect_exact()
+}
+
+test "the reading is believed once an attendant has been" {
+  var rig = three_stores([ten; 15])
+  rig.machine.blind_sensor(:slot)
+  expect rig.pay(10) fails Fault.reads_empty(:slot)
+  rig.machine.open_cover()
+  _ = rig.machine.empty(:slot)
+  rig.machine.close_cover()
+  expect rig.recover()
+    == Job { number: 16, phase: :ended(:not_paid), amount: 10, has_lost_track: true }
+  expect rig.driver.counts().stores[1] == Pile { notes: List.filled(14, ten) }
+  expect rig.driver.counts().totals.uncertain == 10
+  rig.expect_honest()
+}
+
+// Runs the work with each of its readings wrong in turn, recovers if that's a fault, and checks.
+fn with_each_wrong_reading(
+  start: Rig,
+  holder: Holder,
+  work: fn(edit Rig) fails Fault | Refusal | Offline,
+  check: fn(edit Rig),
+) {
+  var trial = start.duplicate()
+  first = trial.machine.readings
+  work(edit trial)
+  for after in 0..trial.machine.readings - first {
+    trial = start.duplicate()
+    trial.machine.blind_sensor(holder, after, count: 1)
+    work(edit trial) catch Fault(fault) {
+      expect fault == :reads_empty(holder)
+      _ = trial.recover()
+    }
+
+    check(edit trial)
+    trial.expect_exact()
+  }
+}
+
+test "one wrong reading of the slot never shows more than is reported as paid" {
+  with_each_wrong_reading(
+    three_stores([ten; 3]),
+    :slot,
+    (edit trial) => { _ = trial.pay(10) },
+    (edit trial) => {
+      job = trial.driver.job()
+      shown = value_of(trial.machine.take_notes())
+      expect job.number == 4 and not job.has_lost_track
+      expect (job.phase, shown) is (:ended(:paid), 10) | (:ended(:not_paid), 0)
+    },
+  )
+}
+
+test "one wrong reading of the drum never keeps a canceled note" {
+  var start = three_stores([])
+  notes = start.offer(each<List<Denomination>>([twenty], [ten, twenty]))
+  with_each_wrong_reading(
+    start,
+    :drum,
+    (edit trial) => { _ = trial.cancel() },
+    (edit trial) => {
+      if trial.driver.job().phase is :accepting { _ = trial.cancel() }
+      amount = value_of(notes)
+      expect trial.driver.job()
+        == Job { number: 1, phase: :ended(:returned), amount, settled: amount }
+      expect serials(trial.machine.take_notes()) == serials(notes)
+      expect trial.driver.counts().stores.all(pile => pile == Pile {})
+    },
+  )
+}
+
+test "a drum that reads as empty stops a cancel, and keeps its notes" {
+  var rig = three_stores([])
+  notes = rig.offer([ten, twenty])
+  rig.machine.blind_sensor(:drum)
+  expect rig.cancel() fails Fault.reads_empty(:drum)
+  expect rig.recover() fails Fault.reads_empty(:drum)
+  expect rig.machine.notes_in(:drum) == notes
+  rig.expect_exact()
+}
