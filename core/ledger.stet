@@ -444,6 +444,13 @@ pub fn Ledger.set_halted(edit self, is_halted: Bool) {
 pub fn Ledger.reconcile(edit self, senses: Senses, after_visit: Bool) {
   require @movement is :still | :flushing(_)
   claim @job == Job { ..old @job, has_lost_track: @job.has_lost_track }
+
+  // Only a visit writes off notes that were on the drum or behind the closed shutter.
+  claim if not after_visit {
+    @piles[1].notes == old @piles[1].notes
+      and (senses.is_shutter_open or @piles[0].notes == old @piles[0].notes)
+  }
+
   claim if @job.phase is :accepting and not @job.has_lost_track {
     not (old @job.has_lost_track) and @piles[1].notes == old @piles[1].notes
   }

@@ -1,9 +1,9 @@
 // The slot or the drum reads as empty when it isn't.
-import ../core/samples { ten, twenty }
-import ../machine { Fault, Holder, Offline }
+import ../core/samples { five, ten, twenty }
+import ../machine { Fault, Holder, Offline, holders }
 import ../recycler { Job, Pile, Refusal }
 import ../setup { Denomination }
-import ./rig { Rig, serials, value_of }
+import ./rig { Call, Rig, serials, stocked, value_of }
 import ./sale { three_stores }
 
 test "a slot that reads as empty stops a payout or a sale, until its sensor comes right" {
@@ -104,4 +104,74 @@ test "a drum that reads as empty stops a cancel, and keeps its notes" {
   expect rig.recover() fails Fault.reads_empty(:drum)
   expect rig.machine.notes_in(:drum) == notes
   rig.expect_exact()
+}
+
+// The job, and which notes are in each holder.
+fn Rig.state(self) -> (Job, List<List<Int>>) {
+  places = holders(@setup.stores.size)
+  (@driver.job(), places.map(holder => serials(@machine.notes_in(holder))))
+}
+
+// Has the holder read as empty from each reading of the call in turn, once or until it's mended.
+fn expect_all_or_nothing(call: Call) {
+  holder = each(Holder.slot, :drum)
+  count = each<Size?>(1, none)
+  var start = stocked([five, five])
+  if call is not :pay { _ = start.offer([ten, five]) }
+  if call is :accept { _ = start.insert(twenty) }
+
+  var smooth = start.duplicate(), undone = start.state()
+  first = smooth.machine.readings
+  smooth.make(call)
+  if call is :pay {
+    undone.0 = Job { number: 3, phase: :ended(:not_paid), amount: 10 }
+  }
+
+  for after in 0..smooth.machine.readings - first {
+    var trial = start.duplicate()
+    trial.machine.blind_sensor(holder, after, count)
+    trial.make(call) catch Fault(fault) {
+      expect fault == :reads_empty(holder)
+      if count is none {
+        stopped = (trial.state().1, trial.machine.is_shutter_open)
+        trial.reboot()
+        expect trial.recover() fails Fault(again) and again == fault
+        expect (trial.state().1, trial.machine.is_shutter_open) == stopped
+      }
+
+      trial.machine.mend_sensor()
+      _ = trial.recover()
+    }
+
+    expect trial.state() == smooth.state() or trial.state() == undone
+    trial.expect_exact()
+  }
+}
+
+test "whenever the slot or the drum reads as empty, a deposit's call is done in full or not at all" {
+  set_time_limit(120s)
+  expect_all_or_nothing(each(Call.accept, :give_back, :confirm, :cancel))
+}
+
+test "so is a payout or a sale" {
+  set_time_limit(120s)
+  expect_all_or_nothing(each(Call.pay, :sell))
+}
+
+test "a wrong reading while change is put back doesn't leave any in the slot" {
+  set_time_limit(120s)
+  var start = stocked([five, five, ten])
+  deposit = start.offer([twenty])
+  start.machine.plan_mishaps([:smooth, :smooth, :scuff])
+  with_each_wrong_reading(
+    start,
+    each(Holder.slot, :drum),
+    (edit trial) => {
+      _ = trial.sell(0) catch Refusal(:no_change) { return }
+    },
+    (edit trial) => {
+      expect trial.driver.job() == start.driver.job() and trial.machine.take_notes().is_empty()
+      expect trial.machine.notes_in(:drum) == deposit
+    },
+  )
 }
