@@ -18,6 +18,7 @@
 12. An offer is the lowest price that has change, and a sale at it isn't refused for want of change unless something goes wrong.
 13. When the kiosk is told that my last note is back, that very note is in the slot.
 14. Asking for my last note never gives me one of the kiosk's notes.
+15. If nothing else goes wrong, a slot or drum that wrongly reads as empty never shows me more of the kiosk's notes than I'm due, or sends my canceled notes to the kiosk.
 
 ## Other rules that a user would notice
 - The shutter is open whenever the machine is at rest. Notes that are left in the slot aren't taken back, and a payout or a sale with change is refused until they're gone.
@@ -30,6 +31,8 @@
 - After an attendant's visit, a note that snags before the head isn't backed off. It's a jam.
 - Backing off a snag can take a note behind the entry sensor. That's a jam at sensor 0, until the note comes back or the cover has been opened. After that no sensor can tell it from one that was taken out, so attendants have to look there.
 - Attendants are trusted to empty a store or the reject box or leave it alone, and to take jammed notes right out. If they take some or push one in, the count is wrong but called exact, until a pick disagrees or the holder is empty, and a store can be overfilled. Payouts stay exact. Notes that they take from the slot during a cancel or a give-back still count as returned.
+- If the drum, or the slot behind its closed shutter, reads as empty while the books show notes in it, the call fails with a fault that names it. A note that's moving finishes its move, but nothing more is picked, the shutter isn't opened, and nothing becomes uncertain. A recovery fails likewise while that lasts, and then settles the job as after a power cut. One wrong reading may be that fault, or may be passed over.
+- Only the recovery after an opened cover believes such a reading, and makes those notes uncertain. So an attendant who opens the cover for that fault has to empty that holder.
 - A pick, a measurement and a delivery are each tried three times. A store that won't feed is left out of that payout.
 - Up to four notes that stick together are counted exactly, if the piece is under 400 mm long. A piece that can't be counted, or that a jam keeps from being measured, puts its whole store in doubt. So does a doubtful one that's on the path when the cover is opened.
 - A piece that nowhere reaches nine tenths of the paper's thickness can't be counted, and nor can one that's thinner than that for over half of its length. On a give-back, the whole deposit is then returned.

@@ -15,7 +15,8 @@ import ./core/transport
 import ./machine { Fault, Machine, Senses }
 import ./setup { Setup, Value }
 
-// Gates and the shutter move only through the functions that have claims about when they may.
+// Feeders, gates and the shutter move only through the functions that claim when they may.
+claim never uses Machine.pick except [Mover.move_from]
 claim never uses Machine.set_gate except [transport.swing]
 claim never uses Machine.set_shutter except [mover.open_shutter, mover.close_shutter]
 
@@ -367,7 +368,7 @@ fn Driver.prepare_payout(edit self, amount: Size) {
   // The slot is checked with the shutter closed, so that nothing can be added to it afterward.
   @is_ready = false
   mover.close_shutter()
-  if transport.sense().has_notes(:slot) {
+  if @sense().has_notes(:slot) {
     @settle()
     fail Refusal.slot_occupied
   }
@@ -377,7 +378,7 @@ fn Driver.start_on_deposit(edit self) {
   @check_ready()
   if @job().phase is not :accepting { fail Refusal.no_deposit }
   @is_ready = false
-  _ = transport.sense()  // This fails if someone has been at the drum.
+  _ = @sense()  // This fails if someone has been at the drum.
 }
 
 fn Driver.check_ready(self) {
@@ -387,7 +388,7 @@ fn Driver.check_ready(self) {
 // Reads the sensors for a call that may yet be refused. If that fails, a recovery is due.
 fn Driver.sense(edit self) -> Senses {
   was_ready = replace(edit @is_ready, false)
-  senses = transport.sense()
+  senses = mover.sense(@mover.ledger)
   @is_ready = was_ready
   senses
 }

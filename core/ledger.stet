@@ -439,10 +439,21 @@ pub fn Ledger.set_halted(edit self, is_halted: Bool) {
   if edit @movement is :carrying(transit) { transit.is_halted = is_halted }
 }
 
+// The slot or the drum, if it reads as empty while the books show notes shut in it.
+pub fn Ledger.misread_holder(self, senses: Senses) -> Holder? {
+  if @reads_empty(:slot, senses) and not senses.is_shutter_open { return :slot }
+  if @reads_empty(:drum, senses) { :drum } else { none }
+}
+
+fn Ledger.reads_empty(self, holder: Holder, senses: Senses) -> Bool {
+  not senses.has_notes(holder) and not @pile(holder).notes.is_empty()
+}
+
 // Compares the books with the sensors that say which holders are empty. A store or the reject box
 // that's empty after an attendant's visit has been collected.
 pub fn Ledger.reconcile(edit self, senses: Senses, after_visit: Bool) {
   require @movement is :still | :flushing(_)
+  proved require after_visit or @misread_holder(senses) is none
   claim @job == Job { ..old @job, has_lost_track: @job.has_lost_track }
 
   // Only a visit writes off notes that were on the drum or behind the closed shutter.

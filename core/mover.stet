@@ -3,7 +3,7 @@
 // A move has four saves: before the pick, once a piece is seen, after the measurement, and after
 // the arrival. A piece can't leave the path before the third, so a restart can always measure it
 // again or carry it on.
-import ../machine { Fault, Holder, Machine }
+import ../machine { Fault, Holder, Machine, Senses }
 import ../setup { Setup }
 import ./job { Job }
 import ./journal { Journal }
@@ -85,9 +85,28 @@ pub spec fn has_reached_slot() -> Bool {
   transport.deliver(destination: :holder(:slot), expected: :one_piece) returned true
 }
 
+// Reads the sensors between moves, and fails if the slot or the drum seems to have lost its notes.
+// Nothing can take those out while the cover is closed, so it's the reading that's wrong.
+pub fn sense(ledger: Ledger) -> Senses {
+  claim if succeeds { has_seen_notes(ledger) }
+
+  senses = transport.sense()
+  if ledger.misread_holder(senses) is some(holder) { fail Fault.reads_empty(holder) }
+  senses
+}
+
+// Whether the latest reading found notes wherever the books show some on the drum or shut in the
+// slot.
+spec fn has_seen_notes(ledger: Ledger) -> Bool {
+  last Machine.sense returned senses
+    and (ledger.piles[1].notes.is_empty() or senses.has_notes(:drum))
+    and (ledger.piles[0].notes.is_empty() or senses.has_notes(:slot) or senses.is_shutter_open)
+}
+
 // Takes the holder's top piece to wherever it belongs. Returns none if the holder won't feed.
 pub fn Mover.move_from(edit self, source: Holder) -> Route? {
   claim before Machine.pick(picked) { picked == source }
+  claim before Machine.pick(_) { has_seen_notes(old @ledger) }
   claim keeps_terms(old @ledger.job, @ledger.job, source)
   claim @ledger.totals.paid == old @ledger.totals.paid
     and @ledger.job.phase == old @ledger.job.phase
@@ -97,6 +116,9 @@ pub fn Mover.move_from(edit self, source: Holder) -> Route? {
   }
 
   for _ in 0..transport.attempts {
+    invariant @ledger.piles == old @ledger.piles
+
+    _ = sense(@ledger)
     @ledger.begin_pick(source)
     @save()
     Machine.pick(source)
@@ -200,7 +222,12 @@ fn Mover.carry(edit self, transit: Transit) -> Bool {
 }
 
 fn Mover.reconcile(edit self) {
-  @ledger.reconcile(transport.sense(), false)
+  senses = sense(@ledger) catch Fault(:reads_empty(holder)) {
+    @save()  // The piece has arrived, and a visit mustn't put that in doubt.
+    fail Fault.reads_empty(holder)
+  }
+
+  @ledger.reconcile(senses, false)
   @save()
 }
 
@@ -217,7 +244,7 @@ fn Mover.drain(edit self, source: Holder) {
   claim @ledger.totals.paid == old @ledger.totals.paid
     and @ledger.job.phase == old @ledger.job.phase
 
-  while transport.sense().has_notes(source) {
+  while sense(@ledger).has_notes(source) {
     if @ledger.unknown_destination() is :reject_box { check_box() }
     @close_unless_sold()
     _ = @move_from(source) else fail Fault.feeder_stuck(source)
@@ -279,7 +306,7 @@ fn Mover.end_by_draining(edit self, source: Holder) {
   claim if succeeds { not @ledger.job.phase.is_payout() }
 
   @drain(source)
-  @ledger.reconcile(transport.sense(), false)
+  @ledger.reconcile(sense(@ledger), false)
   @ledger.end_phase()
   @save()
 }
@@ -308,6 +335,9 @@ pub fn open_shutter(ledger: Ledger) {
       and worth(ledger.piles[0].notes) == ledger.job.amount - (ledger.job.price else 0)
   }
 
+  claim before Machine.set_shutter(_) { has_seen_notes(ledger) }
+
+  _ = sense(ledger)
   Machine.set_shutter(true)
   if not transport.sense().is_shutter_open { fail Fault.shutter_stuck }
 }
