@@ -175,3 +175,16 @@ test "a wrong reading while change is put back doesn't leave any in the slot" {
     },
   )
 }
+
+test "canceled notes that a wrong reading hides from a payout are left in the slot" {
+  var rig = three_stores([ten; 3])
+  notes = rig.offer([ten, twenty])
+  _ = rig.cancel()
+  rig.machine.blind_sensor(:slot)
+  expect rig.pay(10) fails Fault.reads_empty(:slot)
+
+  rig.machine.mend_sensor()
+  expect rig.recover() == Job { number: 5, phase: :ended(:not_paid), amount: 10 }
+  expect serials(rig.machine.take_notes()) == serials(notes)
+  rig.expect_exact()
+}
