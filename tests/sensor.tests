@@ -188,3 +188,28 @@ test "canceled notes that a wrong reading hides from a payout are left in the sl
   expect serials(rig.machine.take_notes()) == serials(notes)
   rig.expect_exact()
 }
+
+test "however long the slot reads as empty, I get what I left in it and just what's reported paid" {
+  set_time_limit(120s)
+  call = each(Call.pay, :sell)
+  var start = stocked([five, five])
+  if call is :sell { _ = start.offer([twenty]) }
+  left = start.offer([five])
+  start.make(if call is :sell { :give_back } else { :cancel })
+
+  for count in 0..1000 {
+    var trial = start.duplicate()
+    trial.machine.blind_sensor(:slot, count: count)
+    trial.make(call) catch failure {
+      expect failure is Fault(:reads_empty(:slot)) | Refusal(:slot_occupied)
+      trial.machine.mend_sensor()
+      _ = trial.recover()
+    }
+
+    shown = trial.machine.take_notes()
+    expect shown.first_items(left.size) == left
+    expect value_of(shown[left.size..]) == trial.driver.counts().totals.paid
+    expect not trial.driver.job().has_lost_track
+    trial.expect_exact()
+  }
+}
