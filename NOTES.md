@@ -2,6 +2,7 @@
 
 ## Open questions about the spec
 - **Should a piece that's mostly too thin be counted, if some of it is thick enough?** It isn't. The ticket rules out only a piece that nowhere reaches nine tenths, but films with tape on them do reach that, and were reported as the last note, against rule 13. The cost is that a real note that's worn that thin over half of its length puts its holder in doubt.
+- **Whose are the notes under a payout that's put back?** If the job hasn't lost track, they're taken for a customer's that a wrong reading missed, and the shutter opens on them. They used to go to the reject box, against rule 15. The cost is that a note which an attendant pushes into the slot under a payout goes to the customer, as it would if the payout were made.
 
 ## Rules that must always hold
 1. I'm shown a payout only when its verified notes total exactly what was asked for.
@@ -21,7 +22,7 @@
 15. If nothing else goes wrong, a slot or drum that wrongly reads as empty never shows me more of the kiosk's notes than I'm due, or sends my canceled notes to the kiosk.
 
 ## Other rules that a user would notice
-- The shutter is open whenever the machine is at rest. Notes that are left in the slot aren't taken back, and a payout or a sale with change is refused until they're gone.
+- The shutter is open whenever the machine is at rest. Notes that are left in the slot aren't taken back, and a payout or a sale with change is refused until they're gone. If a wrong reading misses them, the payout lands on top. If that's then put back without losing track, they stay in the slot.
 - The slot has to hold a whole bundle on top of what a customer can lay in it, since no sensor counts its notes and a cancel has to work.
 - A payout takes a run of notes from the top of each store. The driver never moves a note aside to get at one beneath it.
 - A restart doesn't finish a payout. If the shutter had opened, it's reported as paid. Otherwise its notes are put back, and it's reported as not paid.

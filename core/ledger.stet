@@ -252,6 +252,12 @@ pub fn Ledger.holds_exactly(self, holder: Holder, amount: Int) -> Bool {
   @movement is :still and @pile(holder).is_counted and @pile(holder).value() == amount
 }
 
+// Whether every note that an abandoned payout put in the slot is known to be out again. Any that
+// are still there lay under the payout, so they're a customer's that a wrong reading missed.
+pub fn Ledger.is_withdrawn(self) -> Bool {
+  @job.phase is :withdrawing and not @job.has_lost_track and @holds_exactly(:slot, 0)
+}
+
 pub fn Ledger.begin_pick(edit self, source: Holder) {
   require @movement is :still, @job.phase is not :presenting
 
@@ -467,6 +473,7 @@ pub fn Ledger.reconcile(edit self, senses: Senses, after_visit: Bool) {
   }
 
   for holder in holders(@piles.size - 2) {
+    if holder is :slot and @is_withdrawn() and not after_visit { continue }
     if @is_booked(holder) {
       @reconcile_pile(holder, senses.has_notes(holder), after_visit)
     }

@@ -236,7 +236,8 @@ pub fn check_box() {
   if transport.sense().is_box_full { fail Fault.box_full }
 }
 
-// Moves everything out of the holder. It goes by the sensor, since the pile may have no count.
+// Moves everything out of the holder, except for a customer's notes under a payout. It goes by the
+// sensor, since the pile may have no count.
 fn Mover.drain(edit self, source: Holder) {
   claim before Machine.pick(picked) { picked == source }
   claim keeps_terms(old @ledger.job, @ledger.job, source)
@@ -244,7 +245,7 @@ fn Mover.drain(edit self, source: Holder) {
   claim @ledger.totals.paid == old @ledger.totals.paid
     and @ledger.job.phase == old @ledger.job.phase
 
-  while sense(@ledger).has_notes(source) {
+  while sense(@ledger).has_notes(source) and not @ledger.is_withdrawn() {
     if @ledger.unknown_destination() is :reject_box { check_box() }
     @close_unless_sold()
     _ = @move_from(source) else fail Fault.feeder_stuck(source)
