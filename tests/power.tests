@@ -2,7 +2,7 @@
 // With no hands in the machine, every count has to come out exact.
 import ../core/samples { five, ten, twenty }
 import ../machine { Fault, Offline }
-import ../recycler { Job, Refusal }
+import ../recycler { Job, Pile, Refusal }
 import ../simulator { Mishap, Simulator }
 import ./rig { Rig, serials, stocked, value_of }
 import ./sale { one_store, sold }
@@ -94,6 +94,20 @@ test "a deposit that's being confirmed is credited in full, or is still open" {
   )
 }
 
+test "a note that overshoots its store is counted in the reject box" {
+  set_time_limit(120s)
+  var start = Rig()
+  _ = start.offer([each(five, twenty)])
+  start.machine.plan_mishaps([:overshoot])
+  at_every_cut(
+    start,
+    (edit trial) => { _ = trial.confirm() },
+    (edit trial, job) => {
+      expect not job.has_lost_track and trial.driver.counts().stores.all(pile => pile == Pile {})
+    },
+  )
+}
+
 test "a deposit that's being canceled comes back whole, or is still open" {
   set_time_limit(120s)
   var start = Rig()
@@ -115,7 +129,7 @@ test "a deposit that's being canceled comes back whole, or is still open" {
 test "a payout is reported as paid exactly when the customer has all of it" {
   set_time_limit(120s)
   var start = stocked([five, ten, ten, ten])
-  start.machine.plan_mishaps([:smooth, each(Mishap.smooth, :extra(1, 50))])
+  start.machine.plan_mishaps([:smooth, each(Mishap.smooth, :extra(1, 50), :overshoot)])
   at_every_cut(
     start,
     (edit trial) => { _ = trial.pay(15) },
@@ -155,7 +169,7 @@ test "a sale whose change can't be completed leaves the deposit open" {
   set_time_limit(120s)
   var start = stocked([five, ten])
   deposit = start.offer([twenty])
-  start.machine.plan_mishaps([:smooth, :scuff])
+  start.machine.plan_mishaps([:smooth, :scuff, each(Mishap.smooth, :overshoot)])
   at_every_cut(
     start,
     (edit trial) => {
