@@ -37,6 +37,7 @@
 - A pick, a measurement and a delivery are each tried three times. A store that won't feed is left out of that payout.
 - Up to four notes that stick together are counted exactly, if the piece is under 400 mm long. A piece that can't be counted, or that a jam keeps from being measured, puts its whole store in doubt. So does a doubtful one that's on the path when the cover is opened.
 - A piece that nowhere reaches nine tenths of the paper's thickness can't be counted, and nor can one that's thinner than that for over half of its length. On a give-back, the whole deposit is then returned.
+- A verified note that runs past its gate while it's paid, stored or put back, with nothing else seen on the path, is counted in the reject box once it's there. No count falls into doubt, and the job goes on as it does after a scuffed note. Any other overshoot loses track, and puts the holders at both ends of the move in doubt, except for a slot that has only the customer's notes.
 - A store in doubt neither takes nor pays notes until an attendant has emptied it. Its value moves to `uncertain`, and stays there.
 - Stores are refilled by depositing notes. A note goes to the store with room that takes the fewest denominations.
 - Stores whose values partly overlap aren't packed as tightly as they could be. If one takes 5s and 10s and has one place left, and the next takes 10s and 20s, a 10 takes the only place for a 5. So a deposit of a 5 and then a 10 has the 10 handed back, and a withdrawn payout or a sale can leave a good 5 to go to the reject box.

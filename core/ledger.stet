@@ -311,6 +311,21 @@ fn Pile.remove_top(edit self, count: Size) -> Tally {
   Tally { notes: count, value: taken.sum(note => note.value) }
 }
 
+// Whether what's on the path is one verified note of the kiosk's, which the reject box may have.
+pub fn Ledger.can_divert(self) -> Bool {
+  @movement is :carrying(Transit { cargo: :verified(_), .. })
+    and @unknown_destination() is :reject_box
+}
+
+// Records that the note has run past every gate.
+pub fn Ledger.divert(edit self) {
+  // An unconfirmed deposit's note is still owed to its customer, so it's never booked as a reject.
+  proved require @job.phase is not :accepting | :returning
+
+  :carrying(transit) = edit @movement else panic("nothing was on its way")
+  transit.destination = :reject_box
+}
+
 // Records that the path is clear, and that what was on it has reached its destination.
 pub fn Ledger.arrive(edit self) {
   (cargo, destination) = match @movement {

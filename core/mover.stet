@@ -210,7 +210,9 @@ fn Mover.finish_delivery(edit self) {
 
 fn Mover.carry(edit self, transit: Transit) -> Bool {
   expected: transport.Expected = if transit.cargo is :unknown { :pieces } else { :one_piece }
-  transport.deliver(@setup, transit.destination, expected) catch Fault(fault) {
+  {
+    transport.deliver(@setup, transit.destination, expected) or @divert(transit)
+  } catch Fault(fault) {
     // The piece is known to be on the path, so if it's gone later, an attendant has taken it.
     if fault is :jammed(_) | :gate_stuck(_) {
       @ledger.set_halted(true)
@@ -219,6 +221,17 @@ fn Mover.carry(edit self, transit: Transit) -> Bool {
 
     fail fault
   }
+}
+
+// Takes a note that has overshot on to the reject box, and says whether it got there alone.
+fn Mover.divert(edit self, transit: Transit) -> Bool {
+  if not @ledger.can_divert() { return false }
+  if not transport.follow_overshoot(@setup, transit.destination) { return false }
+
+  // This is saved while the note is on the path, or a restart would take it to have arrived.
+  @ledger.divert()
+  @save()
+  transport.deliver(@setup, :reject_box, :one_piece)
 }
 
 fn Mover.reconcile(edit self) {

@@ -187,11 +187,7 @@ pub fn deliver(setup: Setup, destination: Destination, expected: Expected) -> Bo
     _ = draw_out(max_length + length_tolerance + max_pick_gap + 1)
   }
 
-  exit_bit = u32(1) << match destination {
-    :holder(holder) => holder.gate_sensor()
-    :reject_box => first_gate_sensor + holders(setup.stores.size).size
-  }
-
+  exit_bit = exit_of(setup, destination)
   for _ in 0..attempts {
     var run = Run.start()
     while not run.is_stalled() {
@@ -211,15 +207,44 @@ pub fn deliver(setup: Setup, destination: Destination, expected: Expected) -> Bo
   fail jam()
 }
 
+// Follows a piece that has run past its gate until it's past them all, and so has to fall into the
+// reject box. Returns false as soon as the sensors show anything else, with the path as it is.
+pub fn follow_overshoot(setup: Setup, destination: Destination) -> Bool {
+  if not has_overshot(sense().path, exit_of(setup, destination)) { return false }
+
+  box_bit = exit_of(setup, :reject_box)
+  for _ in 0..attempts {
+    var run = Run.start()
+    while not run.is_stalled() {
+      if run.path == box_bit { return true }
+      if run.path == 0 or has_gap(run.path) { return false }
+      _ = run.step(:forward)
+    }
+
+    back_off()
+  }
+
+  fail jam()
+}
+
+// The bit of the last sensor that a piece covers on its way to the destination.
+fn exit_of(setup: Setup, destination: Destination) -> u32 {
+  u32(1) << match destination {
+    :holder(holder) => holder.gate_sensor()
+    :reject_box => first_gate_sensor + holders(setup.stores.size).size
+  }
+}
+
 fn is_plausible(path: u32, exit_bit: u32, expected: Expected) -> Bool {
-  has_overshot = (path >> 1) >= exit_bit
-  has_gap = (path & ~(path >> 1)).count_ones() > 1
   match expected {
-    :one_piece => not has_overshot and not has_gap
-    :pieces => not has_overshot
+    :one_piece => not has_overshot(path, exit_bit) and not has_gap(path)
+    :pieces => not has_overshot(path, exit_bit)
     :anything => true
   }
 }
+
+fn has_overshot(path: u32, exit_bit: u32) -> Bool { (path >> 1) >= exit_bit }
+fn has_gap(path: u32) -> Bool { (path & ~(path >> 1)).count_ones() > 1 }
 
 // The gates past the destination are closed too, so a note that overshoots ends in the reject box.
 fn set_gates(setup: Setup, destination: Destination) {

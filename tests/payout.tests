@@ -81,9 +81,9 @@ test "a store that gives up notes that can't be counted isn't used again" {
   rig.expect_honest()
 }
 
-test "nothing is presented if a note overshoots the slot, or another follows it in" {
+test "nothing is presented if another note follows one to the slot" {
   var rig = stocked([ten, ten, ten])
-  rig.machine.plan_mishaps([each(Mishap.overshoot, :extra(1, 300), :extra(1, 600))])
+  rig.machine.plan_mishaps([:extra(1, each(300, 600))])
   expect rig.pay(10) fails Refusal.no_change
   expect rig.machine.take_notes().is_empty()
   rig.expect_honest()

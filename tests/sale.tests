@@ -198,7 +198,7 @@ test "a deposit whose sale failed can be added to, and confirmed or canceled" {
 test "a sale that loses track of a note and has no change returns the deposit, and says so" {
   var rig = three_stores([five, ten, ten])
   deposit = rig.offer([twenty])
-  rig.machine.plan_mishaps([:smooth, each(Mishap.overshoot, :extra(1, 150))])
+  rig.machine.plan_picks([[], each<List<Mishap>>([:overshoot, :extra(1, 600)], [:extra(1, 150)])])
   expect rig.sell(5) == :deposit_returned(Job {
     number: 4,
     phase: :ended(:returned),
