@@ -2,7 +2,8 @@
 // when the first leaves the head. Whatever else happens, its store mustn't be counted as holding
 // it.
 import ../core/samples { five, ten }
-import ../machine { Fault, Offline }
+import ../machine { Fault, Offline, max_pick_gap }
+import ../simulator { Note }
 import ./rig { Rig, stocked }
 
 // The first store has a five, the second four tens, and the mixed one a fifth ten.
@@ -98,4 +99,22 @@ test "a follower that an attendant leaves out of sight is run out" {
   _ = rig.recover()
   expect rig.machine.reject_box.size == 1
   rig.expect_honest()
+}
+
+// This is the limit that the README gives.
+test "so is one that follows 343 mm of paper at the longest gap, wherever that jams" {
+  set_time_limit(120s)
+  var start = Rig()
+  note = start.insert(ten)
+  start.machine.insert(Note { serial: 999, value: 0, length: 343, thickness: 100 })
+  for at in u16(1)..=500 {
+    var trial = start.duplicate()
+    trial.machine.plan_picks([[:extra(1, u16(343 + max_pick_gap)), :jam(at)]])
+    expect trial.accept() fails Fault.jammed(_)
+    trial.machine.open_cover()
+    expect trial.machine.clear_visible_path().size == 1
+    trial.machine.close_cover()
+    _ = trial.recover()
+    expect trial.machine.take_notes() == [note]
+  }
 }
