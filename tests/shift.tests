@@ -11,7 +11,8 @@ import ./rig { Rig, serials, value_of }
 unique type Shift {
   rig: Rig,
   rng: Rng,
-  // In a calm shift nothing goes wrong but short slips, snags and power cuts.
+  // In a calm shift nothing goes wrong but short slips, snags, power cuts, and a slot or a drum
+  // that reads as empty.
   is_calm: Bool = false,
   // The number of the last job whose outcome the kiosk has acted on.
   last_job: Int = 0,
@@ -243,7 +244,10 @@ fn Shift.recover(edit self) {
     @maybe_cut_power()
     if not @is_calm and @rng.below(10) == 0 { @visit() }
     _ = @rig.recover() catch failure {
-      if failure is Fault(_) {
+      if failure is Fault(:reads_empty(_)) {
+        expect @is_calm
+        @rig.machine.mend_sensor()
+      } else if failure is Fault(_) {
         expect not @is_calm
         @visit()
       }
@@ -317,11 +321,20 @@ fn Shift.maybe_stick(edit self) {
   @rig.machine.stick(parts[@rng.below(parts.size)])
 }
 
+fn Shift.maybe_blind(edit self) {
+  @rig.machine.mend_sensor()
+  if not @is_calm or @rng.below(5) > 0 { return }
+  holder = [Holder.slot, :drum][@rng.below(2)]
+  after = @rng.below(@rng.choice([4, 3000]) else 1)
+  @rig.machine.blind_sensor(holder, after, if @rng.below(2) == 0 { @rng.below(1500) } else { none })
+}
+
 fn Shift.run(edit self, turns: Size) {
   for _ in 0..turns {
     @price = none
     @rig.machine.plan_picks(List.filled_by(12, _ => @mishaps()))
     @maybe_stick()
+    @maybe_blind()
     @maybe_cut_power()
     if not @is_calm and @rng.below(20) == 0 { @rig.machine.open_cover_after(@rng.below(3000)) }
     @act() catch failure {
@@ -330,7 +343,7 @@ fn Shift.run(edit self, turns: Size) {
           expect refusal is :box_full
           @visit()
         }
-        Fault(_) => expect not @is_calm
+        Fault(fault) => expect @is_calm == (fault is :reads_empty(_))
         Offline {} => {}
       }
 
