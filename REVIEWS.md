@@ -1,4 +1,5 @@
 # Reviews
+These have been fixed since: the first review's bug 2, the overshoots in its questions 1 and 2, and the second review's bug and its questions 1 and 2. The other findings stand.
 
 ## 2027-01-09, after give-backs (769642f)
 Three small bugs. None paid or credited a wrong amount, or gave a customer one of the kiosk's notes.
