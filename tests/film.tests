@@ -2,8 +2,7 @@
 import ../core/samples { fifty, five, ten }
 import ../recycler { Job, Refusal }
 import ../simulator { Mishap, Note }
-import ./rig { Rig, serials, value_of }
-import ./sale { three_stores }
+import ./rig { Rig, serials, three_stores, value_of }
 
 fn film_for(note: Note, thickness: u16 = 10) -> Note {
   Note { serial: -note.serial, value: 0, length: note.length, thickness }

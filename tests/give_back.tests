@@ -2,8 +2,7 @@ import ../core/samples { fifty, five, ten, twenty }
 import ../machine { Fault }
 import ../recycler { Job, Refusal, Tally, Totals }
 import ../simulator { Mishap }
-import ./rig { Rig, serials }
-import ./sale { sold, three_stores }
+import ./rig { Rig, serials, sold, three_stores }
 
 test "the last note comes back, and the deposit goes on without it" {
   var rig = three_stores([])

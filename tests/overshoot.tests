@@ -3,8 +3,7 @@ import ../core/samples { five, ten, twenty }
 import ../machine { Fault }
 import ../recycler { Job, Pile, Refusal, Rejects, Tally }
 import ../simulator { Mishap }
-import ./rig { Call, Rig, serials, stocked, value_of }
-import ./sale { sold, three_stores }
+import ./rig { Call, Rig, serials, sold, stocked, three_stores, value_of }
 
 test "a payout or a sale whose note overshoots the slot is made with the next one" {
   var rig = three_stores([ten; 30])

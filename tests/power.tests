@@ -4,8 +4,7 @@ import ../core/samples { five, ten, twenty }
 import ../machine { Fault, Offline }
 import ../recycler { Job, Pile, Refusal }
 import ../simulator { Mishap, Simulator }
-import ./rig { Rig, serials, stocked, value_of }
-import ./sale { one_store, sold }
+import ./rig { Rig, one_store, serials, sold, stocked, value_of }
 
 // Runs the work with each cut in turn, until there's one that it finishes before. After each, the
 // power fails again during the recovery, and then the check is given the job that's reported.

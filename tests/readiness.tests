@@ -2,8 +2,7 @@
 import ../core/samples { fifty, five, ten }
 import ../machine { Fault, Offline }
 import ../recycler { Refusal }
-import ./rig { Call }
-import ./sale { three_stores }
+import ./rig { Call, three_stores }
 
 test "a power cut at the very start of a call makes a recovery due" {
   var rig = three_stores([])

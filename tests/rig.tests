@@ -1,8 +1,8 @@
 // A driver on a simulated machine, and the checks that compare its books with where the notes are.
-import ../core/samples { small_machine }
+import ../core/samples { fifty, five, small_machine, ten, twenty }
 import ../machine { Holder, Machine, Memory }
 import ../recycler { Driver, GiveBack, Intake, Job, Pile, Sale }
-import ../setup { Denomination, Setup }
+import ../setup { Bundle, Denomination, Setup, Store, Value }
 import ../simulator { Note, Simulator }
 
 pub unique type Rig { pub setup: Setup, pub machine: Simulator, pub driver: Driver }
@@ -26,6 +26,18 @@ pub fn stocked(
   }
 
   rig
+}
+
+// These two return a stocked rig whose stores have sixty places each, so that none fills up.
+pub fn one_store(stock: [Denomination]) -> Rig { stocked(stock, setup: roomy([[10, 20, 50]], 20)) }
+
+pub fn three_stores(stock: [Denomination], bundle: Bundle = 20, box_capacity: Size = 100) -> Rig {
+  stocked(stock, box_capacity, roomy([[5], [10], [20, 50]], bundle))
+}
+
+fn roomy(stores: [List<Value>], bundle: Bundle) -> Setup {
+  notes: List<Denomination> = [five, ten, twenty, fifty]
+  Setup(notes, 100, stores.map(values => Store { values, capacity: 60 }), bundle)
 }
 
 pub fn Rig.accept(edit self) -> Intake {
@@ -108,6 +120,11 @@ pub fn Rig.offer(edit self, denominations: [Denomination]) -> List<Note> {
   }
 
   notes
+}
+
+// The job of a sale that was made without losing track.
+pub fn sold(number: Size, amount: Size, price: Size, change: Size) -> Job {
+  Job { number, phase: :ended(:sold), amount, settled: price, price, change }
 }
 
 pub fn value_of(notes: [Note]) -> Int { notes.sum(note => note.value) }

@@ -1,30 +1,8 @@
 import ../core/samples { fifty, five, ten, twenty }
 import ../machine { Fault, Machine }
 import ../recycler { Job, Refusal }
-import ../setup { Bundle, Denomination, Setup, Store, Value }
 import ../simulator { Mishap }
-import ./rig { Rig, serials, stocked, value_of }
-
-fn kiosk(
-  stores: [List<Value>],
-  stock: [Denomination],
-  bundle: Bundle = 20,
-  box_capacity: Size = 100,
-) -> Rig {
-  notes: List<Denomination> = [five, ten, twenty, fifty]
-  setup = Setup(notes, 100, stores.map(values => Store { values, capacity: 60 }), bundle)
-  stocked(stock, box_capacity, setup)
-}
-
-pub fn one_store(stock: [Denomination]) -> Rig { kiosk([[10, 20, 50]], stock) }
-
-pub fn three_stores(stock: [Denomination], bundle: Bundle = 20, box_capacity: Size = 100) -> Rig {
-  kiosk([[5], [10], [20, 50]], stock, bundle, box_capacity)
-}
-
-pub fn sold(number: Size, amount: Size, price: Size, change: Size) -> Job {
-  Job { number, phase: :ended(:sold), amount, settled: price, price, change }
-}
+import ./rig { one_store, serials, sold, stocked, three_stores, value_of }
 
 test "change is paid before the deposit can bury it" {
   var rig = one_store([ten])

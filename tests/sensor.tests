@@ -3,8 +3,7 @@ import ../core/samples { five, ten, twenty }
 import ../machine { Fault, Holder, Offline, holders }
 import ../recycler { Job, Pile, Refusal }
 import ../setup { Denomination }
-import ./rig { Call, Rig, serials, stocked, value_of }
-import ./sale { three_stores }
+import ./rig { Call, Rig, serials, stocked, three_stores, value_of }
 
 test "a slot that reads as empty stops a payout or a sale, until its sensor comes right" {
   var rig = three_stores([ten; 15])
