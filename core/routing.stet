@@ -73,7 +73,7 @@ pub fn route(setup: Setup, ledger: Ledger, source: Holder, reading: Reading) -> 
   :measured(profile) = reading
     else return Route { verdict: :unknown, destination: unusable, rejection: :unrecognized }
 
-  if not ledger.is_booked(source) { return route_offered(setup, ledger, profile) }
+  if not ledger.is_booked(source) { return route_incoming(setup, ledger, profile) }
 
   verdict = judge(setup, profile, ledger.pile(source).notes)
   :verified(note) = verdict else return Route { verdict, destination: unusable }
@@ -97,7 +97,7 @@ fn judge(setup: Setup, profile: Profile, pile: [Denomination]) -> Verdict {
 }
 
 // Routes a piece that a customer has put in the slot.
-fn route_offered(setup: Setup, ledger: Ledger, profile: Profile) -> Route {
+fn route_incoming(setup: Setup, ledger: Ledger, profile: Profile) -> Route {
   held = ledger.pile(:drum).notes
   note = profile.identify(setup)
     else return handed_back(if profile.is_layered(setup) { :doubled } else { :unrecognized })

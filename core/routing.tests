@@ -15,7 +15,7 @@ fn move(edit ledger: Ledger, source: Holder, note: Denomination) -> Route {
   chosen
 }
 
-fn offer(edit ledger: Ledger, notes: [Denomination]) {
+fn put_in(edit ledger: Ledger, notes: [Denomination]) {
   ledger.begin_deposit()
   for note in notes {
     expect move(edit ledger, :slot, note).destination == :holder(:drum)
@@ -23,7 +23,7 @@ fn offer(edit ledger: Ledger, notes: [Denomination]) {
 }
 
 fn deposit(edit ledger: Ledger, notes: [Denomination]) {
-  offer(edit ledger, notes)
+  put_in(edit ledger, notes)
   ledger.confirm_deposit()
   for note in reverse notes { _ = move(edit ledger, :drum, note) }
   ledger.end_phase()
@@ -38,7 +38,7 @@ test "notes fill their own store before a mixed one" {
 
 test "a note is handed back if the drum or the stores would have no room for it" {
   var ledger = Ledger(3)
-  offer(edit ledger, [five; 4])
+  put_in(edit ledger, [five; 4])
   expect move(edit ledger, :slot, five) == handed_back(:stores_full)
   expect move(edit ledger, :slot, fifty).destination == :holder(:drum)
   expect move(edit ledger, :slot, fifty) == handed_back(:drum_full)
@@ -47,7 +47,7 @@ test "a note is handed back if the drum or the stores would have no room for it"
 test "a doubtful note goes back to the customer, or to the reject box if it's the kiosk's" {
   var ledger = Ledger(3)
   deposit(edit ledger, [five, five])
-  offer(edit ledger, [ten])
+  put_in(edit ledger, [ten])
   expect route(small_machine(), ledger, :slot, reading_of(ten, 200)) == handed_back(:doubled)
   expect route(small_machine(), ledger, :slot, reading_of(ten, 70)) == handed_back(:unrecognized)
 

@@ -24,7 +24,7 @@ fn Kiosk.new() -> Kiosk {
   Kiosk { setup, machine, driver }
 }
 
-fn Kiosk.offer(edit self, notes: [Denomination]) {
+fn Kiosk.put_in(edit self, notes: [Denomination]) {
   for denomination in notes {
     @machine.insert(@machine.print(denomination))
     intake = with Machine, Memory = edit @machine { @driver.accept() }
@@ -102,16 +102,16 @@ fn Kiosk.empty_slot(edit self) {
 fn main() {
   var kiosk = Kiosk()
   Console.print("Ann buys 55 of playing time.")
-  kiosk.offer([five, five, five, ten, ten, ten, ten])
+  kiosk.put_in([five, five, five, ten, ten, ten, ten])
   kiosk.confirm()
 
   Console.print("Bo puts in a 20 by mistake, and then changes his mind altogether.")
-  kiosk.offer([ten, twenty])
+  kiosk.put_in([ten, twenty])
   kiosk.give_back()
   kiosk.cancel()
 
   Console.print("Cy pays 20 for 10, and two notes of her change stick together.")
-  kiosk.offer([twenty])
+  kiosk.put_in([twenty])
   kiosk.machine.plan_mishaps([:extra(1, 15)])
   kiosk.sell(10)
 
@@ -125,7 +125,7 @@ fn main() {
   kiosk.pay(5)
 
   Console.print("Flo pays 20 for 10, and only a 5 is left for change.")
-  kiosk.offer([twenty])
+  kiosk.put_in([twenty])
   kiosk.sell(10)
 
   counts = kiosk.driver.counts()

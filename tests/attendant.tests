@@ -39,7 +39,7 @@ test "a jam before the head leaves its store in doubt until that's emptied" {
 
 test "a jam in a deposit returns the rest of it, and reports what's owed" {
   var rig = Rig()
-  notes = rig.offer([five, ten])
+  notes = rig.put_in([five, ten])
   _ = rig.insert(twenty)
 
   // The twenty joins the deposit at 537 mm, where it's known that nothing follows it.
@@ -55,7 +55,7 @@ test "a jam in a deposit returns the rest of it, and reports what's owed" {
 
 test "a confirmed deposit is credited despite a jam" {
   var rig = Rig()
-  _ = rig.offer([five, ten])
+  _ = rig.put_in([five, ten])
   rig.machine.plan_mishaps([:jam(each(50, 500))])
   expect rig.confirm() fails Fault.jammed(_)
   _ = rig.clear_jam()
@@ -65,7 +65,7 @@ test "a confirmed deposit is credited despite a jam" {
 
 test "a deposit can't be confirmed once the cover has been open" {
   var rig = Rig()
-  notes = rig.offer([five])
+  notes = rig.put_in([five])
   rig.machine.open_cover()
   expect rig.confirm() fails Fault.cover_opened
   expect rig.recover() fails Fault.cover_opened
@@ -80,9 +80,9 @@ test "each outcome is true, at whatever point of a call the cover is opened" {
   call = each(Call.all)
   is_path_cleared = each(false, true)
   var start = stocked([five, five]), own = List<Note>()
-  if call is not :pay { own = start.offer([ten]) }
+  if call is not :pay { own = start.put_in([ten]) }
   if call is :accept { own.push(start.insert(twenty)) }
-  if call is :sell | :give_back { own += start.offer([five]) }
+  if call is :sell | :give_back { own += start.put_in([five]) }
 
   var operations = 0
   loop {
@@ -164,7 +164,7 @@ test "nothing is picked while the shutter is stuck open" {
 
 test "a cancel that the drum holds up is finished later" {
   var rig = Rig()
-  notes = rig.offer([five])
+  notes = rig.put_in([five])
   rig.machine.plan_mishaps([Mishap.misfeed; 3])
   expect rig.cancel() fails Fault.feeder_stuck(:drum)
   expect rig.recover().phase == :ended(:returned)

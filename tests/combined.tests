@@ -31,17 +31,17 @@ fn holdups() -> List<Mishap> {
 // The reject box has a note in it already, so its sensor can't show that another has come.
 fn used(notes: [Denomination]) -> Rig {
   var rig = Rig()
-  _ = rig.offer([five])
+  _ = rig.put_in([five])
   rig.machine.plan_mishaps([:scuff])
   _ = rig.confirm()
-  _ = rig.offer(notes)
+  _ = rig.put_in(notes)
   rig
 }
 
 fn used_and_stocked() -> Rig {
   var rig = used([five, ten, ten, ten, ten])
   _ = rig.confirm()
-  _ = rig.offer([five])
+  _ = rig.put_in([five])
   _ = rig.confirm()
   rig
 }
@@ -93,7 +93,7 @@ test "a note that's being accepted is on the drum or back in the slot, or the jo
 test "the kiosk is told just what a give-back put in the slot, or that the deposit is returned" {
   set_time_limit(120s)
   var start = used_and_stocked()
-  notes = start.offer([twenty, ten, twenty, twenty])
+  notes = start.put_in([twenty, ten, twenty, twenty])
   with_each_combination(
     start,
     (edit trial) => {
@@ -167,7 +167,7 @@ test "a payout is exact, or isn't made" {
 test "a sale is all or nothing, whether the change, its withdrawal or the deposit goes wrong" {
   set_time_limit(120s)
   var start = used_and_stocked()
-  deposit = start.offer([twenty, twenty, twenty])
+  deposit = start.put_in([twenty, twenty, twenty])
 
   // In the last, the store of tens stops feeding, so the four notes that were gathered go back.
   misfeeds: List<List<Mishap>> = List.filled(3, [:misfeed])

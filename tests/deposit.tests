@@ -6,7 +6,7 @@ import ./rig { Rig, serials, stocked }
 
 test "a confirmed deposit is credited and stored" {
   var rig = Rig()
-  _ = rig.offer([five, twenty, ten])
+  _ = rig.put_in([five, twenty, ten])
   expect rig.accept() == :slot_empty
   expect rig.confirm() == Job { number: 1, phase: :ended(:credited), amount: 35, settled: 35 }
   expect rig.driver.counts().stores.map(pile => pile.notes) == [[five], [ten], [twenty]]
@@ -16,7 +16,7 @@ test "a confirmed deposit is credited and stored" {
 
 test "a canceled deposit returns the same notes, even if they stick together or get scuffed" {
   var rig = stocked([five, ten])
-  notes = rig.offer([five, ten, ten])
+  notes = rig.put_in([five, ten, ten])
   rig.machine.plan_mishaps([each(Mishap.smooth, :misfeed, :extra(1, 30), :extra(2, 0), :scuff)])
   expect rig.cancel() == Job { number: 3, phase: :ended(:returned), amount: 25, settled: 25 }
   expect serials(rig.machine.take_notes()) == serials(notes)
@@ -57,7 +57,7 @@ test "a scrap that's too short to grip stays in the slot" {
   expect rig.machine.take_notes().size == 1
 }
 
-test "a double is handed back, and its notes can be offered again" {
+test "a double is handed back, and its notes can be put in again" {
   var rig = Rig()
   for note in [five, fifty] { _ = rig.insert(note) }
   rig.machine.plan_mishaps([:extra(1, each(0, 40))])
@@ -69,7 +69,7 @@ test "a double is handed back, and its notes can be offered again" {
 
 test "a note that another follows is handed back with it, and the deposit goes on" {
   var rig = Rig()
-  _ = rig.offer([ten])
+  _ = rig.put_in([ten])
   notes = [rig.insert(five), rig.insert(five)]
   rig.machine.plan_mishaps([:extra(1, each(300, 520))])
   expect rig.accept() == :handed_back(:unrecognized)
@@ -81,7 +81,7 @@ test "a note that another follows is handed back with it, and the deposit goes o
 // This one comes later than a feeder should ever let it.
 test "if an unmeasured note follows one onto the drum, the whole deposit is returned" {
   var rig = Rig()
-  notes = rig.offer([ten]) + [rig.insert(five), rig.insert(five)]
+  notes = rig.put_in([ten]) + [rig.insert(five), rig.insert(five)]
   rig.machine.plan_mishaps([:extra(1, 600)])
   expect rig.accept() == :deposit_returned
   expect rig.driver.job().has_lost_track
@@ -91,7 +91,7 @@ test "if an unmeasured note follows one onto the drum, the whole deposit is retu
 
 test "notes that double on the way to the stores are still credited, and counted as rejects" {
   var rig = Rig()
-  _ = rig.offer([five, ten, twenty])
+  _ = rig.put_in([five, ten, twenty])
   rig.machine.plan_mishaps([:extra(1, 10)])
   expect rig.confirm().settled == 35
   expect rig.driver.counts().rejects.tally.value == 30

@@ -9,7 +9,7 @@ fn film_for(note: Note, thickness: u16 = 10) -> Note {
 }
 
 // Lays the sheets in the slot and has them accepted as one note. They land in the other order.
-fn Rig.offer_together(edit self, sheets: [Note]) {
+fn Rig.put_in_together(edit self, sheets: [Note]) {
   for sheet in sheets { @machine.insert(sheet) }
   @machine.plan_mishaps([:extra(1, 0)])
   expect @accept() == :accepted(value_of(sheets))
@@ -17,9 +17,9 @@ fn Rig.offer_together(edit self, sheets: [Note]) {
 
 test "a film isn't given back as the last note" {
   var rig = three_stores([])
-  first = rig.offer([ten])[0]
+  first = rig.put_in([ten])[0]
   note = rig.machine.print(fifty)
-  rig.offer_together([film_for(note), note])
+  rig.put_in_together([film_for(note), note])
   expect rig.give_back()
     is :deposit_returned(Job { phase: :ended(:returned), amount: 60, has_lost_track: true, .. })
   expect rig.machine.take_notes() == [film_for(note), note, first]
@@ -28,7 +28,7 @@ test "a film isn't given back as the last note" {
 
 test "a note that's as thin as it may be is given back, even if it's scuffed" {
   var rig = three_stores([])
-  _ = rig.offer([ten])
+  _ = rig.put_in([ten])
   thin = Note { ..rig.machine.print(fifty), thickness: 90 }
   rig.machine.insert(thin)
   expect rig.accept() == :accepted(50)
@@ -41,7 +41,7 @@ test "a note that's as thin as it may be is given back, even if it's scuffed" {
 test "a film from a store isn't counted in the reject box as a note" {
   var rig = three_stores([])
   note = rig.machine.print(ten)
-  rig.offer_together([note, film_for(note)])
+  rig.put_in_together([note, film_for(note)])
   rig.machine.plan_mishaps([:extra(1, 0)])
   _ = rig.confirm()
   expect rig.pay(10) fails Refusal.no_change
@@ -51,11 +51,11 @@ test "a film from a store isn't counted in the reject box as a note" {
 
 test "whatever clings to the notes, each one that's said to be back is in the slot" {
   var rig = three_stores([])
-  var deposit = rig.offer([five])
+  var deposit = rig.put_in([five])
   for denomination in [ten, fifty] {
     note = Note { ..rig.machine.print(denomination), thickness: 90 }
     film = film_for(note, each(1, 20))
-    rig.offer_together(if each(true, false) { [film, note] } else { [note, film] })
+    rig.put_in_together(if each(true, false) { [film, note] } else { [note, film] })
     deposit.push(note)
   }
 
@@ -77,9 +77,9 @@ test "whatever clings to the notes, each one that's said to be back is in the sl
 
 test "films don't pass for the last note, even if tape makes them as thick as one in places" {
   var rig = three_stores([])
-  notes = rig.offer([five]) + [rig.machine.print(ten), rig.machine.print(fifty)]
-  rig.offer_together([film_for(notes[1]), notes[1]])
-  rig.offer_together([notes[2], film_for(notes[2])])
+  notes = rig.put_in([five]) + [rig.machine.print(ten), rig.machine.print(fifty)]
+  rig.put_in_together([film_for(notes[1]), notes[1]])
+  rig.put_in_together([notes[2], film_for(notes[2])])
   expect rig.give_back() == :last_note(50)
 
   rig.machine.plan_picks([[:extra(1, 0), :scuff]])

@@ -73,7 +73,7 @@ test "a stuck gate costs no store its count if the note came alone" {
 
 test "a follower doesn't overfill a store that has one place left" {
   var rig = stocked([five, five, five])
-  _ = rig.offer([ten, five])
+  _ = rig.put_in([ten, five])
   rig.machine.plan_mishaps([:extra(1, 300)])
   expect rig.confirm().settled == 15
   expect rig.driver.counts().stores[0].notes == [five, five, five]
@@ -82,7 +82,7 @@ test "a follower doesn't overfill a store that has one place left" {
 
 test "a follower doesn't overfill a drum that has one place left" {
   var rig = Rig()
-  _ = rig.offer([five, five, ten, ten])
+  _ = rig.put_in([five, five, ten, ten])
   for _ in 0..2 { _ = rig.insert(ten) }
   rig.machine.plan_mishaps([:extra(1, 300)])
   expect rig.accept() == :handed_back(:unrecognized)

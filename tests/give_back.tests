@@ -6,20 +6,20 @@ import ./rig { Rig, serials, sold, three_stores }
 
 test "the last note comes back, and the deposit goes on without it" {
   var rig = three_stores([])
-  notes = rig.offer([ten, fifty])
+  notes = rig.put_in([ten, fifty])
   expect rig.give_back() == :last_note(50)
   expect rig.machine.take_notes() == [notes[1]]
   expect rig.driver.job() == Job { number: 1, phase: :accepting, amount: 10 }
   expect rig.driver.counts().totals == Totals { accepted: 60, returned: 50 }
 
-  _ = rig.offer([five])
+  _ = rig.put_in([five])
   expect rig.confirm() == Job { number: 1, phase: :ended(:credited), amount: 15, settled: 15 }
   rig.expect_exact()
 }
 
 test "each request gives the note before, until the deposit is open with none" {
   var rig = three_stores([])
-  notes = rig.offer([ten, ten])
+  notes = rig.put_in([ten, ten])
   for note in reverse notes {
     expect rig.give_back() == :last_note(10)
     expect rig.machine.take_notes() == [note]
@@ -34,7 +34,7 @@ test "each request gives the note before, until the deposit is open with none" {
 
 test "a restart and a cancel go by the notes that are still in the deposit" {
   var rig = three_stores([])
-  notes = rig.offer([five, ten, twenty])
+  notes = rig.put_in([five, ten, twenty])
   expect rig.give_back() == :last_note(20)
   expect rig.machine.take_notes() == [notes[2]]
 
@@ -48,7 +48,7 @@ test "a restart and a cancel go by the notes that are still in the deposit" {
 
 test "so do an offer and a sale" {
   var rig = three_stores([five])
-  _ = rig.offer([twenty, ten])
+  _ = rig.put_in([twenty, ten])
   expect rig.driver.offer(15) == 25
   expect rig.give_back() == :last_note(10)
   _ = rig.machine.take_notes()
@@ -60,7 +60,7 @@ test "so do an offer and a sale" {
 
 test "the note lands on any others in the slot, and frees its place on the drum" {
   var rig = three_stores([], bundle: 2)
-  notes = rig.offer([five, ten])
+  notes = rig.put_in([five, ten])
   left = rig.insert(twenty)
   expect rig.accept() == :handed_back(:drum_full)
   expect rig.give_back() == :last_note(10)
@@ -74,7 +74,7 @@ test "the note lands on any others in the slot, and frees its place on the drum"
 
 test "the note frees its place in the stores" {
   var rig = Rig()
-  _ = rig.offer([five; 4])
+  _ = rig.put_in([five; 4])
   _ = rig.insert(five)
   expect rig.accept() == :handed_back(:stores_full)
   expect rig.give_back() == :last_note(5)
@@ -97,14 +97,14 @@ test "a request is refused for the first reason that applies, and nothing moves"
   rig.expect_refused(:needs_recovery)
   _ = rig.recover()
 
-  _ = rig.offer([twenty])
+  _ = rig.put_in([twenty])
   rig.reboot()
   rig.expect_refused(:needs_recovery)
   _ = rig.recover()
   _ = rig.confirm()
   rig.expect_refused(:no_deposit)
 
-  _ = rig.offer([twenty])
+  _ = rig.put_in([twenty])
   _ = rig.give_back()
   rig.expect_refused(:no_notes)
   rig.reboot()
@@ -113,7 +113,7 @@ test "a request is refused for the first reason that applies, and nothing moves"
 
 test "a full reject box doesn't keep the note back" {
   var rig = three_stores([five], box_capacity: 1)
-  notes = rig.offer([twenty])
+  notes = rig.put_in([twenty])
   rig.machine.plan_mishaps([:scuff])
   expect rig.sell(15) fails Refusal.no_change
   expect rig.sell(15) fails Refusal.box_full
@@ -124,7 +124,7 @@ test "a full reject box doesn't keep the note back" {
 
 test "a note that's slow to feed, snags, slips or gets scuffed is still given back" {
   var rig = three_stores([])
-  notes = rig.offer([ten, fifty])
+  notes = rig.put_in([ten, fifty])
   rig.machine.plan_mishaps([each(Mishap.misfeed, :snag(150), :slip(150, 8), :scuff)])
   expect rig.give_back() == :last_note(50)
   expect serials(rig.machine.take_notes()) == [notes[1].serial]
@@ -134,7 +134,7 @@ test "a note that's slow to feed, snags, slips or gets scuffed is still given ba
 
 test "notes that stick to the last one come with it, and are no longer in the deposit" {
   var rig = three_stores([])
-  notes = rig.offer([five, ten, fifty])
+  notes = rig.put_in([five, ten, fifty])
   (extra, value) = each<(u8, Size)>((1, 60), (2, 65))
   rig.machine.plan_mishaps([:extra(extra, 30)])
   expect rig.give_back() == :several(Tally { notes: extra + 1, value })
@@ -146,7 +146,7 @@ test "notes that stick to the last one come with it, and are no longer in the de
 
 test "if another note follows the last one, the whole deposit is returned" {
   var rig = three_stores([five])
-  notes = rig.offer([five, ten, fifty])
+  notes = rig.put_in([five, ten, fifty])
   rig.machine.plan_picks([[:extra(1, 400), each(Mishap.smooth, :scuff)]])
   expect rig.give_back()
     is :deposit_returned(Job { phase: :ended(:returned), amount: 65, has_lost_track: true, .. })
@@ -156,7 +156,7 @@ test "if another note follows the last one, the whole deposit is returned" {
 
 test "a note that misses the slot isn't said to be back" {
   var rig = three_stores([])
-  notes = rig.offer([ten, fifty])
+  notes = rig.put_in([ten, fifty])
   rig.machine.plan_mishaps([:overshoot])
   expect rig.give_back()
     is :deposit_returned(Job { phase: :ended(:returned), amount: 60, has_lost_track: true, .. })
@@ -166,7 +166,7 @@ test "a note that misses the slot isn't said to be back" {
 
 test "a note that's taken out of a jam is still owed" {
   var rig = three_stores([])
-  notes = rig.offer([ten, fifty])
+  notes = rig.put_in([ten, fifty])
   rig.machine.plan_mishaps([:jam(600)])
   expect rig.give_back() fails Fault.jammed(_)
   expect rig.give_back() fails Refusal.needs_recovery
@@ -179,7 +179,7 @@ test "a note that's taken out of a jam is still owed" {
 
 test "a drum that won't feed leaves the deposit as it was" {
   var rig = three_stores([])
-  notes = rig.offer([ten, fifty])
+  notes = rig.put_in([ten, fifty])
   rig.machine.plan_mishaps([Mishap.misfeed; 3])
   expect rig.give_back() fails Fault.feeder_stuck(:drum)
   expect rig.recover() == Job { number: 1, phase: :accepting, amount: 60 }
@@ -190,7 +190,7 @@ test "a drum that won't feed leaves the deposit as it was" {
 
 test "a sale's change that's still in the slot doesn't come with the note" {
   var rig = three_stores([five, ten])
-  notes = rig.offer([twenty])
+  notes = rig.put_in([twenty])
   rig.machine.plan_mishaps([Mishap.smooth] + [Mishap.misfeed; 6])
   expect rig.sell(5) fails Fault.feeder_stuck(:slot)
   expect rig.give_back() fails Refusal.needs_recovery

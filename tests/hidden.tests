@@ -7,7 +7,7 @@ import ./rig { Call, Rig, serials, stocked, value_of }
 
 test "a customer's note that sticks out of sight stays a jam, and the job says so" {
   var rig = Rig()
-  _ = rig.offer([five])
+  _ = rig.put_in([five])
   note = rig.insert(ten)
   rig.machine.plan_picks([[:snag(5), :jam(0)]])
   expect rig.accept() fails Fault.jammed(0)
@@ -51,7 +51,7 @@ test "however often it's tried, a recovery succeeds only if the path is clear" {
   call = each(Call.all)
   has_visit = each(false, true)
   var start = stocked([five, ten, ten]), own = List<Note>()
-  if call is not :pay { own = start.offer([five, ten]) }
+  if call is not :pay { own = start.put_in([five, ten]) }
   if call is :accept { own += [start.insert(ten), start.insert(ten)] }
   start.machine.plan_mishaps([each(Mishap.smooth, :extra(1, 60), :extra(1, 400))])
   for cut in 0..750 by 17 {

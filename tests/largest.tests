@@ -36,9 +36,9 @@ test "the largest deposit is sold with the largest bundle as its change" {
   })
 
   var rig = largest_machine(notes)
-  _ = rig.offer(List.filled_by(max_bundle, i => notes[i % max_stores]))
+  _ = rig.put_in(List.filled_by(max_bundle, i => notes[i % max_stores]))
   stock = rig.confirm().settled
-  _ = rig.offer(List.filled(max_bundle, notes[7]))
+  _ = rig.put_in(List.filled(max_bundle, notes[7]))
 
   price = 100_000 - stock
   expect rig.driver.offer(0) == price
@@ -51,7 +51,7 @@ test "the largest deposit is sold with the largest bundle as its change" {
 test "the largest deposit is given back note by note, into a slot that nobody empties" {
   notes = all_lengths()
   var rig = largest_machine(notes)
-  deposit = rig.offer(List.filled_by(max_bundle, i => notes[i % max_stores]))
+  deposit = rig.put_in(List.filled_by(max_bundle, i => notes[i % max_stores]))
   for note in reverse deposit { expect rig.give_back() == :last_note(note.value) }
   expect rig.machine.take_notes() == deposit.reversed() and rig.driver.job().amount == 0
   rig.expect_exact()

@@ -8,7 +8,7 @@ import ./rig { Call, Rig, serials, sold, stocked, three_stores, value_of }
 test "a payout or a sale whose note overshoots the slot is made with the next one" {
   var rig = three_stores([ten; 30])
   is_sale = each(false, true)
-  if is_sale { _ = rig.offer([twenty]) }
+  if is_sale { _ = rig.put_in([twenty]) }
   rig.machine.plan_mishaps([:overshoot])
   if is_sale {
     expect rig.sell(10) == :made(sold(31, 20, 10, 10))
@@ -24,7 +24,7 @@ test "a payout or a sale whose note overshoots the slot is made with the next on
 
 test "a note that overshoots its store doesn't take the rest of the deposit with it" {
   var rig = three_stores([])
-  _ = rig.offer([five; 20])
+  _ = rig.put_in([five; 20])
   rig.machine.plan_mishaps([:overshoot])
   expect rig.confirm() == Job { number: 1, phase: :ended(:credited), amount: 100, settled: 100 }
   expect rig.driver.counts().stores[0] == Pile { notes: List.filled(19, five) }
@@ -46,7 +46,7 @@ test "whichever of the kiosk's notes overshoots, the job goes on as if it had be
 
   // With just two fives, a scuff on the second has the first put back.
   var start = stocked(List.filled(each(2, 3), five))
-  if call is not :pay { _ = start.offer([five, ten, twenty]) }
+  if call is not :pay { _ = start.put_in([five, ten, twenty]) }
   earlier = each<List<List<Mishap>>>([], [[]], [[], []], [[], [:scuff]], [[], [], [], []])
   scuffed = after_call(start, call, earlier + [[:scuff]])
   for at in u16(1)..1250 by 37 {
@@ -78,7 +78,7 @@ test "an overshoot with another note behind it loses track" {
 
 test "so does an overshoot of an unconfirmed deposit's note" {
   var rig = Rig()
-  _ = rig.offer([five, ten])
+  _ = rig.put_in([five, ten])
   _ = rig.insert(twenty)
   rig.machine.plan_mishaps([:overshoot])
   rig.make(each(Call.accept, :give_back, :cancel))

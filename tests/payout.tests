@@ -5,7 +5,7 @@ import ./rig { Rig, serials, stocked, value_of }
 
 test "change is made of the notes that were deposited" {
   var rig = Rig()
-  notes = rig.offer([five, ten, twenty])
+  notes = rig.put_in([five, ten, twenty])
   _ = rig.confirm()
   expect rig.pay(35) == Job { number: 2, phase: :ended(:paid), amount: 35, settled: 35 }
   expect serials(rig.machine.take_notes()) == serials(notes)

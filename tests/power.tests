@@ -40,7 +40,7 @@ fn second_cut(first: Int) -> Size {
 test "a note that's being accepted ends in the deposit or in the slot" {
   set_time_limit(120s)
   var start = Rig()
-  notes = start.offer([five]) + [start.insert(ten), start.insert(twenty)]
+  notes = start.put_in([five]) + [start.insert(ten), start.insert(twenty)]
   start.machine.plan_mishaps([each(Mishap.smooth, :extra(1, 20), :snag(150))])
   at_every_cut(
     start,
@@ -56,7 +56,7 @@ test "a note that's being accepted ends in the deposit or in the slot" {
 test "a note that's being given back is in the slot exactly when it has left the deposit's total" {
   set_time_limit(120s)
   var start = stocked([twenty])
-  notes = start.offer([five, ten, twenty])
+  notes = start.put_in([five, ten, twenty])
   left = start.insert(five)
   (mishap, kept) = each((Mishap.smooth, 2), (:scuff, 2), (:snag(150), 2), (:extra(1, 20), 1))
   start.machine.plan_mishaps([mishap])
@@ -76,7 +76,7 @@ test "a note that's being given back is in the slot exactly when it has left the
 test "a deposit that's being confirmed is credited in full, or is still open" {
   set_time_limit(120s)
   var start = Rig()
-  notes = start.offer([five, ten])
+  notes = start.put_in([five, ten])
   at_every_cut(
     start,
     (edit trial) => { _ = trial.confirm() },
@@ -96,7 +96,7 @@ test "a deposit that's being confirmed is credited in full, or is still open" {
 test "a note that overshoots its store is counted in the reject box" {
   set_time_limit(120s)
   var start = Rig()
-  _ = start.offer([each(five, twenty)])
+  _ = start.put_in([each(five, twenty)])
   start.machine.plan_mishaps([:overshoot])
   at_every_cut(
     start,
@@ -110,7 +110,7 @@ test "a note that overshoots its store is counted in the reject box" {
 test "a deposit that's being canceled comes back whole, or is still open" {
   set_time_limit(120s)
   var start = Rig()
-  notes = start.offer([five, ten])
+  notes = start.put_in([five, ten])
   at_every_cut(
     start,
     (edit trial) => { _ = trial.cancel() },
@@ -144,7 +144,7 @@ test "a sale is made with its change in the slot, or everything is as it was" {
   set_time_limit(120s)
   var start = one_store([ten])
   stock = copy start.machine.notes_in(:store(0))
-  deposit = start.offer([twenty])
+  deposit = start.put_in([twenty])
   price: Size = each(10, 20)
   at_every_cut(
     start,
@@ -167,7 +167,7 @@ test "a sale is made with its change in the slot, or everything is as it was" {
 test "a sale whose change can't be completed leaves the deposit open" {
   set_time_limit(120s)
   var start = stocked([five, ten])
-  deposit = start.offer([twenty])
+  deposit = start.put_in([twenty])
   start.machine.plan_mishaps([:smooth, :scuff, each(Mishap.smooth, :overshoot)])
   at_every_cut(
     start,
@@ -184,7 +184,7 @@ test "a sale whose change can't be completed leaves the deposit open" {
 test "change that has been shown is never shut in, by the sale or by its recovery" {
   set_time_limit(120s)
   var start = one_store([ten])
-  _ = start.offer([twenty, ten])
+  _ = start.put_in([twenty, ten])
   var has_opened = false
   for cut in 700..3000 {
     var trial = start.duplicate()
@@ -206,7 +206,7 @@ test "change that has been shown is never shut in, by the sale or by its recover
 test "a visit during a sale is remembered, wherever the power fails in its recovery" {
   set_time_limit(120s)
   var start = stocked([five, ten])
-  deposit = start.offer([twenty])
+  deposit = start.put_in([twenty])
   var cut = 0
   loop {
     var trial = start.duplicate(), has_finished = true

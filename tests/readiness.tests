@@ -6,7 +6,7 @@ import ./rig { Call, three_stores }
 
 test "a power cut at the very start of a call makes a recovery due" {
   var rig = three_stores([])
-  _ = rig.offer([ten, fifty])
+  _ = rig.put_in([ten, fifty])
   _ = rig.insert(five)
   rig.machine.cut_power_after(0)
   expect rig.accept() fails Offline {}
@@ -29,7 +29,7 @@ test "whichever call fails, and however early, every call is refused until a rec
   call = each(Call.all)
   is_power_cut = each(true, false)
   var start = three_stores([ten])
-  if call is not :pay { _ = start.offer([ten, fifty]) }
+  if call is not :pay { _ = start.put_in([ten, fifty]) }
   if call is :accept { _ = start.insert(five) }
   for operations in 0..20 {
     var trial = start.duplicate()

@@ -21,7 +21,7 @@ pub fn stocked(
 ) -> Rig {
   var rig = Rig(box_capacity, setup)
   for note in notes {
-    _ = rig.offer([note])
+    _ = rig.put_in([note])
     _ = rig.confirm()
   }
 
@@ -112,7 +112,7 @@ pub fn Rig.insert(edit self, denomination: Denomination) -> Note {
 }
 
 // Has each note accepted, and returns them.
-pub fn Rig.offer(edit self, denominations: [Denomination]) -> List<Note> {
+pub fn Rig.put_in(edit self, denominations: [Denomination]) -> List<Note> {
   var notes = List<Note>()
   for denomination in denominations {
     notes.push(@insert(denomination))

@@ -7,7 +7,7 @@ import ./rig { one_store, serials, sold, stocked, three_stores, value_of }
 test "change is paid before the deposit can bury it" {
   var rig = one_store([ten])
   change = copy rig.machine.notes_in(:store(0))
-  deposit = rig.offer([twenty])
+  deposit = rig.put_in([twenty])
   expect rig.sell(10) == :made(sold(2, 20, 10, 10))
   expect rig.machine.notes_in(:slot) == change and rig.machine.notes_in(:store(0)) == deposit
   expect rig.driver.counts().totals.paid == 10
@@ -20,7 +20,7 @@ test "change is paid before the deposit can bury it" {
 
 test "a price that's too high or has no change is refused, and the offer is one that has" {
   var rig = three_stores([five, five, five, ten])
-  _ = rig.offer([fifty])
+  _ = rig.put_in([fifty])
   expect rig.sell(each(51, 55)) fails Refusal.price_above_total
   expect rig.sell(15) fails Refusal.no_change
   expect rig.driver.offer(55) is none and rig.driver.offer(51) is none
@@ -35,7 +35,7 @@ test "a price that's too high or has no change is refused, and the offer is one 
 
 test "a deposit's own notes don't serve as change" {
   var rig = three_stores([])
-  deposit = rig.offer([ten, ten])
+  deposit = rig.put_in([ten, ten])
   expect rig.sell(10) fails Refusal.no_change
   expect rig.driver.offer(10) == 20
   expect rig.cancel().settled == 20 and serials(rig.machine.take_notes()) == serials(deposit)
@@ -45,14 +45,14 @@ test "a deposit's own notes don't serve as change" {
 test "there's no offer without an open deposit" {
   var rig = three_stores([])
   expect rig.driver.offer(0) is none
-  _ = rig.offer([ten])
+  _ = rig.put_in([ten])
   _ = rig.confirm()
   expect rig.driver.offer(0) is none
 }
 
 test "an offer's change fits in one bundle" {
   var rig = three_stores([five; 21])
-  _ = rig.offer([fifty, fifty, fifty])
+  _ = rig.put_in([fifty, fifty, fifty])
   expect rig.driver.offer(0) == 50
   expect rig.sell(45) fails Refusal.no_change
   expect rig.sell(50) == :made(sold(22, 150, 50, 100))
@@ -61,7 +61,7 @@ test "an offer's change fits in one bundle" {
 
 test "a price of zero changes the whole deposit, with the fewest notes" {
   var rig = three_stores([five, five, ten, ten])
-  _ = rig.offer([twenty])
+  _ = rig.put_in([twenty])
   expect rig.sell(0) == :made(sold(5, 20, 0, 20))
   expect rig.machine.take_notes().map(note => note.value) == [10, 10]
   rig.expect_exact()
@@ -69,7 +69,7 @@ test "a price of zero changes the whole deposit, with the fewest notes" {
 
 test "a note in the slot holds up only a sale with change" {
   var rig = one_store([ten])
-  _ = rig.offer([twenty])
+  _ = rig.put_in([twenty])
   left = rig.insert(fifty)
   expect rig.sell(10) fails Refusal.slot_occupied
   expect rig.machine.is_shutter_open
@@ -81,7 +81,7 @@ test "a note in the slot holds up only a sale with change" {
 test "a sale is refused for the first reason that applies, and nothing moves" {
   var rig = stocked([five, five, five], box_capacity: 1)
   expect rig.sell(5) fails Refusal.no_deposit
-  _ = rig.offer([twenty])
+  _ = rig.put_in([twenty])
   is_box_full = each(false, true)
   if is_box_full {
     rig.machine.plan_mishaps([:scuff])
@@ -103,7 +103,7 @@ test "a sale is refused for the first reason that applies, and nothing moves" {
 
 test "a sale with no change is made even if the reject box is full" {
   var rig = stocked([five, five], box_capacity: 1)
-  _ = rig.offer([twenty])
+  _ = rig.put_in([twenty])
   rig.machine.plan_mishaps([:scuff])
   expect rig.sell(15) fails Fault.box_full
   _ = rig.recover()
@@ -118,7 +118,7 @@ test "a sale with no change is made even if the reject box is full" {
 
 test "a reject box that fills with change in the slot holds the deposit until it's emptied" {
   var rig = stocked([five, five, five], box_capacity: 1)
-  deposit = rig.offer([twenty])
+  deposit = rig.put_in([twenty])
   rig.machine.plan_mishaps([:smooth, :scuff])
   expect rig.sell(10) fails Fault.box_full
   expect rig.recover() fails Fault.box_full
@@ -134,7 +134,7 @@ test "a reject box that fills with change in the slot holds the deposit until it
 
 test "a doubtful note goes to the reject box, and the rest of the change is planned again" {
   var rig = three_stores([five, five, ten])
-  _ = rig.offer([twenty])
+  _ = rig.put_in([twenty])
   rig.machine.plan_mishaps([:scuff])
   expect rig.sell(10) == :made(sold(4, 20, 10, 10))
   expect rig.machine.take_notes().map(note => note.value) == [5, 5]
@@ -144,7 +144,7 @@ test "a doubtful note goes to the reject box, and the rest of the change is plan
 test "if the change can't be completed, it goes back and the deposit stays open" {
   var rig = three_stores([five, ten, ten])
   first = rig.machine.notes_in(:store(1))[1]
-  _ = rig.offer([fifty])
+  _ = rig.put_in([fifty])
   rig.machine.plan_mishaps([:smooth, :scuff])
   expect rig.sell(30) fails Refusal.no_change
   expect value_of(rig.machine.reject_box) == 10 and rig.machine.notes_in(:store(1)) == [first]
@@ -159,10 +159,10 @@ test "if the change can't be completed, it goes back and the deposit stays open"
 
 test "a deposit whose sale failed can be added to, and confirmed or canceled" {
   var rig = three_stores([ten, ten])
-  var deposit = rig.offer([fifty])
+  var deposit = rig.put_in([fifty])
   rig.machine.plan_mishaps([:smooth, :scuff])
   expect rig.sell(30) fails Refusal.no_change
-  deposit += rig.offer([five])
+  deposit += rig.put_in([five])
   if each(true, false) {
     expect rig.confirm() == Job { number: 3, phase: :ended(:credited), amount: 55, settled: 55 }
   } else {
@@ -175,7 +175,7 @@ test "a deposit whose sale failed can be added to, and confirmed or canceled" {
 
 test "a sale that loses track of a note and has no change returns the deposit, and says so" {
   var rig = three_stores([five, ten, ten])
-  deposit = rig.offer([twenty])
+  deposit = rig.put_in([twenty])
   rig.machine.plan_picks([[], each<List<Mishap>>([:overshoot, :extra(1, 600)], [:extra(1, 150)])])
   expect rig.sell(5) == :deposit_returned(Job {
     number: 4,
@@ -191,7 +191,7 @@ test "a sale that loses track of a note and has no change returns the deposit, a
 
 test "a sale that loses track of a note is still made if other stores have the change" {
   var rig = three_stores([five, five, ten, ten])
-  _ = rig.offer([twenty])
+  _ = rig.put_in([twenty])
   rig.machine.plan_mishaps([:extra(1, 150)])
   expect rig.sell(10) == :made(Job { ..sold(5, 20, 10, 10), has_lost_track: true })
   expect rig.machine.take_notes().map(note => note.value) == [5, 5]
@@ -200,7 +200,7 @@ test "a sale that loses track of a note is still made if other stores have the c
 
 test "if the change is taken out of a jam, the deposit is returned" {
   var rig = one_store([ten])
-  deposit = rig.offer([twenty])
+  deposit = rig.put_in([twenty])
   rig.machine.plan_mishaps([:jam(600)])
   expect rig.sell(10) fails Fault.jammed(_)
   expect value_of(rig.clear_jam()) == 10
@@ -213,7 +213,7 @@ test "if the change is taken out of a jam, the deposit is returned" {
 
 test "if the deposit jams, the sale stands and its change is never shut in" {
   var rig = one_store([ten])
-  _ = rig.offer([twenty])
+  _ = rig.put_in([twenty])
   rig.machine.plan_mishaps([:smooth, :jam(600)])
   expect rig.sell(10) fails Fault.jammed(_)
   expect rig.machine.is_shutter_open and value_of(rig.machine.take_notes()) == 10
@@ -228,7 +228,7 @@ test "if the deposit jams, the sale stands and its change is never shut in" {
 
 test "a sale whose change a stuck shutter hides isn't made" {
   var rig = one_store([ten])
-  deposit = rig.offer([twenty])
+  deposit = rig.put_in([twenty])
   with Machine = edit rig.machine { Machine.set_shutter(false) }
   rig.machine.stick(:shutter)
   expect rig.sell(10) fails Fault.shutter_stuck

@@ -8,7 +8,7 @@ import ./rig { Call, Rig, serials, stocked, three_stores, value_of }
 test "a slot that reads as empty stops a payout or a sale, until its sensor comes right" {
   var rig = three_stores([ten; 15])
   is_sale = each(false, true)
-  if is_sale { _ = rig.offer([twenty]) }
+  if is_sale { _ = rig.put_in([twenty]) }
   rig.machine.blind_sensor(:slot)
   expect rig.make(if is_sale { :sell } else { :pay }) fails Fault.reads_empty(:slot)
   expect rig.recover() fails Fault.reads_empty(:slot)
@@ -79,7 +79,7 @@ test "one wrong reading of the slot never shows more than is reported as paid" {
 
 test "one wrong reading of the drum never keeps a canceled note" {
   var start = three_stores([])
-  notes = start.offer(each<List<Denomination>>([twenty], [ten, twenty]))
+  notes = start.put_in(each<List<Denomination>>([twenty], [ten, twenty]))
   with_each_wrong_reading(
     start,
     :drum,
@@ -97,7 +97,7 @@ test "one wrong reading of the drum never keeps a canceled note" {
 
 test "a drum that reads as empty stops a cancel, and keeps its notes" {
   var rig = three_stores([])
-  notes = rig.offer([ten, twenty])
+  notes = rig.put_in([ten, twenty])
   rig.machine.blind_sensor(:drum)
   expect rig.cancel() fails Fault.reads_empty(:drum)
   expect rig.recover() fails Fault.reads_empty(:drum)
@@ -116,7 +116,7 @@ fn expect_all_or_nothing(call: Call) {
   holder = each(Holder.slot, :drum)
   count = each<Size?>(1, none)
   var start = stocked([five, five])
-  if call is not :pay { _ = start.offer([ten, five]) }
+  if call is not :pay { _ = start.put_in([ten, five]) }
   if call is :accept { _ = start.insert(twenty) }
 
   var smooth = start.duplicate(), undone = start.state()
@@ -160,7 +160,7 @@ test "so is a payout or a sale" {
 test "a wrong reading while change is put back doesn't leave any in the slot" {
   set_time_limit(120s)
   var start = stocked([five, five, ten])
-  deposit = start.offer([twenty])
+  deposit = start.put_in([twenty])
   start.machine.plan_mishaps([:smooth, :smooth, :scuff])
   with_each_wrong_reading(
     start,
@@ -177,7 +177,7 @@ test "a wrong reading while change is put back doesn't leave any in the slot" {
 
 test "canceled notes that a wrong reading hides from a payout are left in the slot" {
   var rig = three_stores([ten; 3])
-  notes = rig.offer([ten, twenty])
+  notes = rig.put_in([ten, twenty])
   _ = rig.cancel()
   rig.machine.blind_sensor(:slot)
   expect rig.pay(10) fails Fault.reads_empty(:slot)
@@ -192,8 +192,8 @@ test "however long the slot reads as empty, I get what I left in it and just wha
   set_time_limit(120s)
   call = each(Call.pay, :sell)
   var start = stocked([five, five])
-  if call is :sell { _ = start.offer([twenty]) }
-  left = start.offer([five])
+  if call is :sell { _ = start.put_in([twenty]) }
+  left = start.put_in([five])
   start.make(if call is :sell { :give_back } else { :cancel })
 
   for count in 0..1000 {

@@ -17,7 +17,7 @@ fn Rig.boot_from(edit self, record: Str, cells: Str) {
 
 test "an open deposit is still open, and can be sold or given back" {
   var rig = stocked([five, ten])
-  _ = rig.offer([twenty])
+  _ = rig.put_in([twenty])
   rig.boot_from(
     "dde16ba35800878e040e2bf47ddc973eb6a2c708f2650001010100c0d344823e28997d018294914bdd000085d5"
       + "1c1f23802a78a543f90000182300001b6efbdf231bea3dc28b85cc39a45bc667766b78e814000003c0bd45",
@@ -36,7 +36,7 @@ test "an open deposit is still open, and can be sold or given back" {
 
 test "a confirmed deposit with a note on the path is credited" {
   var rig = stocked([five, ten])
-  _ = rig.offer([twenty])
+  _ = rig.put_in([twenty])
   rig.machine.stick(:gate(:drum))
   expect rig.confirm() fails Fault.gate_stuck(:drum)
   rig.boot_from(
