@@ -18,7 +18,7 @@ fn largest_for(values: [List<Int>], ceiling: Size, limit: NoteLimit) -> Size {
   largest_amount(views_of(stacks), ceiling, limit)
 }
 
-test "it finds change that taking the largest note first would miss" {
+test "the search finds change that taking the largest note first would miss" {
   expect plan_for([[50], [20, 20, 20]], 60, 10) == [0, 3]
 }
 
@@ -27,7 +27,7 @@ test "a note can't be reached without paying out those above it" {
   expect plan_for([[5, 20]], 25, 10) == [2]
 }
 
-test "it takes the fewest notes, and no more than the limit" {
+test "the search takes the fewest notes, and no more than the limit" {
   expect plan_for([[5, 5, 5, 5], [10, 10], [20]], 30, 10) == [0, 1, 1]
   expect plan_for([[5, 5, 5, 5]], 20, 4) == [4]
   expect plan_for([[5, 5, 5, 5]], 20, 3) is none
@@ -77,7 +77,11 @@ type SmallStack = List<SmallValue> where it.size <= 5
 type SmallStacks = List<SmallStack> where it.size <= 4
 type SmallLimit = Int where 0 <= it <= 12
 
-test "it agrees with trying every depth" (small: SmallStacks, limit: SmallLimit, is_scaled: Bool) {
+test "the search agrees with trying every depth" (
+  small: SmallStacks,
+  limit: SmallLimit,
+  is_scaled: Bool,
+) {
   scale = if is_scaled { 3 } else { 1 }
   stacks = small.map(stack => stack.map(value => Int(value) * scale))
   for amount in 0..60 {

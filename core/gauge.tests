@@ -39,7 +39,7 @@ test "a piece that nowhere reaches nine tenths of the paper's thickness isn't co
   expect profile_of([(110, 90)]).count_taken(small_machine(), [five]) == 1
 }
 
-test "nor is one that's thinner than that for over half of its length" {
+test "a piece that's too thin for over half of its length isn't counted" {
   expect profile_of([(61, 89), (59, 120)]).count_taken(small_machine(), [five]) is none
   expect profile_of([(60, 89), (60, 120)]).count_taken(small_machine(), [five]) == 1
 }

@@ -102,7 +102,7 @@ test "a follower that an attendant leaves out of sight is run out" {
 }
 
 // This is the limit that the README gives.
-test "so is one that follows 343 mm of paper at the longest gap, wherever that jams" {
+test "a note at the longest gap behind 343 mm of paper is run out, wherever the paper jams" {
   set_time_limit(120s)
   var start = Rig()
   note = start.insert(ten)

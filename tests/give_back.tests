@@ -46,7 +46,7 @@ test "a restart and a cancel go by the notes that are still in the deposit" {
   rig.expect_exact()
 }
 
-test "so do an offer and a sale" {
+test "an offer and a sale go by the notes that are still in the deposit" {
   var rig = three_stores([five])
   _ = rig.put_in([twenty, ten])
   expect rig.driver.offer(15) == 25

@@ -76,7 +76,7 @@ test "an overshoot with another note behind it loses track" {
   rig.expect_honest()
 }
 
-test "so does an overshoot of an unconfirmed deposit's note" {
+test "an overshoot of an unconfirmed deposit's note loses track" {
   var rig = Rig()
   _ = rig.put_in([five, ten])
   _ = rig.insert(twenty)

@@ -18,7 +18,7 @@ test "a power cut at the very start of a call makes a recovery due" {
   expect rig.give_back() == :last_note(50)
 }
 
-test "so does a cover that was opened before the call" {
+test "a cover that was opened before a call makes a recovery due" {
   var rig = three_stores([])
   _ = rig.clear_jam()
   expect rig.accept() fails Fault.cover_opened

@@ -26,7 +26,7 @@ test "a slot that reads as empty stops a payout or a sale, until its sensor come
   rig.expect_exact()
 }
 
-test "the reading is believed once an attendant has been" {
+test "a slot that reads as empty is believed once an attendant has been" {
   var rig = three_stores([ten; 15])
   rig.machine.blind_sensor(:slot)
   expect rig.pay(10) fails Fault.reads_empty(:slot)
@@ -152,7 +152,7 @@ test "whenever the slot or the drum reads as empty, a deposit's call is done in 
   expect_all_or_nothing(each(Call.accept, :give_back, :confirm, :cancel))
 }
 
-test "so is a payout or a sale" {
+test "whenever the slot or the drum reads as empty, a payout or a sale is all or nothing" {
   set_time_limit(120s)
   expect_all_or_nothing(each(Call.pay, :sell))
 }

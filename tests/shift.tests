@@ -360,7 +360,7 @@ test "every outcome and count is true, whatever goes wrong" (seed: u32) {
   shift.run(200)
 }
 
-test "that holds for any currency and any stores" (seed: u32) {
+test "every outcome and count is true, for any currency and any stores" (seed: u32) {
   set_time_limit(120s)
   var rng = random.new(seed)
   rig = Rig(rng.between(1, 10), random_machine(edit rng))
