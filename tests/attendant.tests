@@ -1,8 +1,9 @@
 import ../core/samples { fifty, five, ten, twenty }
 import ../machine { Fault, Machine }
 import ../recycler { Job, Pile, Refusal }
-import ../simulator { Mishap, Note }
-import ./rig { Call, Rig, serials, stocked, value_of }
+import ../setup { Denomination }
+import ../simulator { Mishap }
+import ./rig { Call, Chore, Rig, serials, stocked, value_of }
 
 test "a note that's taken out of a jam isn't counted as paid" {
   var rig = stocked([five, ten])
@@ -11,7 +12,7 @@ test "a note that's taken out of a jam isn't counted as paid" {
   expect rig.recover() fails Fault.jammed(_)
   expect rig.machine.take_notes().is_empty()
 
-  expect rig.clear_jam().size == 1
+  expect rig.visit(:clear_path).size == 1
   expect rig.recover()
     == Job { number: 3, phase: :ended(:not_paid), amount: 15, has_lost_track: true }
   expect rig.machine.take_notes().is_empty()
@@ -24,13 +25,11 @@ test "a jam before the head leaves its store in doubt until that's emptied" {
   var rig = stocked([ten, ten, ten])
   rig.machine.plan_mishaps([:jam(50)])
   expect rig.pay(10) fails Fault.jammed(0)
-  _ = rig.clear_jam()
+  _ = rig.visit(:clear_path)
   _ = rig.recover()
   expect not rig.driver.counts().stores[1].is_counted
 
-  rig.machine.open_cover()
-  _ = rig.machine.empty(:store(1))
-  rig.machine.close_cover()
+  _ = rig.visit(:empty(:store(1)))
   _ = rig.recover()
   expect rig.driver.counts().stores[1] == Pile {}
   expect rig.driver.counts().totals.uncertain == 30
@@ -46,7 +45,7 @@ test "a jam in a deposit returns the rest of it, and reports what's owed" {
   (at, sensor, amount) = each((u16(500), 4, 15), (536, 5, 15), (537, 5, 35), (750, 7, 35))
   rig.machine.plan_mishaps([:jam(at)])
   expect rig.accept() fails Fault.jammed(found) and found == sensor
-  _ = rig.clear_jam()
+  _ = rig.visit(:clear_path)
   expect rig.recover()
     == Job { number: 1, phase: :ended(:returned), amount, settled: 15, has_lost_track: true }
   expect serials(rig.machine.take_notes()) == serials(notes)
@@ -58,7 +57,7 @@ test "a confirmed deposit is credited despite a jam" {
   _ = rig.put_in([five, ten])
   rig.machine.plan_mishaps([:jam(each(50, 500))])
   expect rig.confirm() fails Fault.jammed(_)
-  _ = rig.clear_jam()
+  _ = rig.visit(:clear_path)
   expect rig.recover() is Job { phase: :ended(:credited), settled: 15, .. }
   rig.expect_honest()
 }
@@ -78,11 +77,10 @@ test "a deposit can't be confirmed once the cover has been open" {
 test "each outcome is true, at whatever point of a call the cover is opened" {
   set_time_limit(120s)
   call = each(Call.all)
-  is_path_cleared = each(false, true)
-  var start = stocked([five, five]), own = List<Note>()
-  if call is not :pay { own = start.put_in([ten]) }
-  if call is :accept { own.push(start.insert(twenty)) }
-  if call is :sell | :give_back { own += start.put_in([five]) }
+  chore = each(Chore.look, :clear_path)
+  var start = stocked([five, five])
+  deposit: List<Denomination> = if call is :sell | :give_back { [ten, five] } else { [ten] }
+  own = start.prepare(call, deposit, waiting: [twenty])
 
   var operations = 0
   loop {
@@ -91,8 +89,7 @@ test "each outcome is true, at whatever point of a call the cover is opened" {
     trial.make(call) catch Fault(:cover_opened) { has_finished = false }
     if has_finished { break }
 
-    if is_path_cleared { _ = trial.machine.clear_path() }
-    trial.machine.close_cover()
+    _ = trial.visit(chore)
     job = trial.recover()
     trial.expect_honest()
     received = trial.machine.take_notes()
@@ -126,7 +123,7 @@ test "a payout that a stuck shutter hides isn't paid" {
   with Machine = edit rig.machine { Machine.set_shutter(false) }
   rig.machine.stick(:shutter)
   expect rig.pay(5) fails Fault.shutter_stuck
-  _ = rig.clear_jam()
+  _ = rig.visit(:clear_path)
   expect rig.recover().phase == :ended(:not_paid)
   expect rig.machine.take_notes().is_empty() and rig.driver.can_pay(5)
   rig.expect_exact()
@@ -139,9 +136,7 @@ test "a full reject box stops the machine until it's collected" {
   expect rig.recover().phase == :ended(:not_paid)
   expect rig.pay(5) fails Refusal.box_full
 
-  rig.machine.open_cover()
-  _ = rig.machine.empty_box()
-  rig.machine.close_cover()
+  _ = rig.visit(:empty_box)
   _ = rig.recover()
   expect rig.driver.counts().totals.collected == 5 and rig.pay(10).settled == 10
   rig.expect_exact()

@@ -61,7 +61,7 @@ fn with_each_combination(
       trial.machine.plan_picks(earlier + [feed + [holdup, aim]])
       work(edit trial) catch failure {
         if failure is Fault(_) {
-          _ = trial.clear_jam()
+          _ = trial.visit(:clear_path)
           _ = trial.recover()
         } else {
           expect failure is Refusal(:no_change)
@@ -196,7 +196,7 @@ test "a double that jams with one note in the reject box leaves that count in do
   var rig = used_and_stocked()
   rig.machine.plan_picks([[:extra(1, 60), :jam(1250)]])
   expect rig.pay(10) fails Fault.jammed(11)
-  expect rig.clear_jam().size == 1
+  expect rig.visit(:clear_path).size == 1
   _ = rig.recover()
   rig.expect_honest()
 }
@@ -205,7 +205,7 @@ test "a double that jams leaves its store in doubt, since another note may have 
   var rig = used_and_stocked()
   rig.machine.plan_picks([[:extra(1, 60), :extra(1, 520), :jam(400)]])
   expect rig.pay(10) fails Fault.jammed(3)
-  expect rig.clear_jam().size == 3
+  expect rig.visit(:clear_path).size == 3
   _ = rig.recover()
   expect not rig.driver.counts().stores[1].is_counted
   rig.expect_honest()

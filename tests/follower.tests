@@ -4,7 +4,7 @@
 import ../core/samples { five, ten }
 import ../machine { Fault, Offline, max_pick_gap }
 import ../simulator { Note }
-import ./rig { Rig, stocked }
+import ./rig { Chore, Rig, stocked }
 
 // The first store has a five, the second four tens, and the mixed one a fifth ten.
 fn five_tens() -> Rig { stocked([five, ten, ten, ten, ten, ten]) }
@@ -14,7 +14,7 @@ test "a follower isn't missed when the slot's gate is stuck" {
   rig.machine.plan_mishaps([:extra(1, each(229, 300, 528))])
   rig.machine.stick(:gate(:slot))
   _ = rig.pay(10) catch _ {}
-  _ = rig.clear_jam()
+  _ = rig.visit(:clear_path)
   expect rig.recover().phase == :ended(:not_paid)
   rig.expect_honest()
 }
@@ -26,7 +26,7 @@ test "a follower isn't missed when the first note jams, wherever that is" {
     var trial = start.duplicate()
     trial.machine.plan_picks([[:extra(1, lag), :jam(u16(at))]])
     expect trial.pay(10) fails Fault.jammed(_)
-    expect trial.clear_jam().size == 2
+    expect trial.visit(:clear_path).size == 2
     _ = trial.recover()
     trial.expect_honest()
   }
@@ -36,14 +36,12 @@ test "a follower isn't missed when the cover is opened during a power cut" {
   set_time_limit(120s)
   var start = five_tens()
   start.machine.plan_mishaps([:extra(1, each(300, 528))])
-  is_path_cleared = each(true, false)
+  chore = each(Chore.clear_path, :look)
   for cut in 0..=700 {
     var trial = start.duplicate()
     trial.machine.cut_power_after(cut)
     expect trial.pay(10) fails Offline {}
-    trial.machine.open_cover()
-    if is_path_cleared { _ = trial.machine.clear_path() }
-    trial.machine.close_cover()
+    _ = trial.visit(chore)
     trial.reboot()
     _ = trial.recover()
     trial.expect_honest()
@@ -64,7 +62,7 @@ test "a stuck gate costs no store its count if the note came alone" {
   var rig = five_tens()
   rig.machine.stick(:gate(:slot))
   expect rig.pay(10) fails Fault.gate_stuck(:slot)
-  _ = rig.clear_jam()
+  _ = rig.visit(:clear_path)
   _ = rig.recover()
   expect rig.driver.counts().stores.all(pile => pile.is_counted)
   expect rig.driver.counts().totals.uncertain == 10
@@ -93,9 +91,7 @@ test "a follower that an attendant leaves out of sight is run out" {
   var rig = five_tens()
   rig.machine.plan_picks([[:extra(1, 528), :jam(each(1, 150, 370, 528))]])
   expect rig.pay(10) fails Fault.jammed(_)
-  rig.machine.open_cover()
-  expect rig.machine.clear_visible_path().size == 1
-  rig.machine.close_cover()
+  expect rig.visit(:clear_visible_path).size == 1
   _ = rig.recover()
   expect rig.machine.reject_box.size == 1
   rig.expect_honest()
@@ -111,9 +107,7 @@ test "a note at the longest gap behind 343 mm of paper is run out, wherever the 
     var trial = start.duplicate()
     trial.machine.plan_picks([[:extra(1, u16(343 + max_pick_gap)), :jam(at)]])
     expect trial.accept() fails Fault.jammed(_)
-    trial.machine.open_cover()
-    expect trial.machine.clear_visible_path().size == 1
-    trial.machine.close_cover()
+    expect trial.visit(:clear_visible_path).size == 1
     _ = trial.recover()
     expect trial.machine.take_notes() == [note]
   }

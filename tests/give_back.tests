@@ -170,7 +170,7 @@ test "a note that's taken out of a jam is still owed" {
   rig.machine.plan_mishaps([:jam(600)])
   expect rig.give_back() fails Fault.jammed(_)
   expect rig.give_back() fails Refusal.needs_recovery
-  expect rig.clear_jam() == [notes[1]]
+  expect rig.visit(:clear_path) == [notes[1]]
   expect rig.recover()
     == Job { number: 1, phase: :ended(:returned), amount: 60, settled: 10, has_lost_track: true }
   expect rig.machine.take_notes() == [notes[0]] and rig.driver.counts().totals.returned == 10

@@ -2,7 +2,7 @@
 // on the path, so the driver mustn't carry on as if the path were clear.
 import ../core/samples { five, ten }
 import ../machine { Fault, Offline }
-import ../simulator { Mishap, Note }
+import ../simulator { Mishap }
 import ./rig { Call, Rig, serials, stocked, value_of }
 
 test "a customer's note that sticks out of sight stays a jam, and the job says so" {
@@ -15,7 +15,7 @@ test "a customer's note that sticks out of sight stays a jam, and the job says s
   rig.reboot()
   expect rig.recover() fails Fault.jammed(0)
 
-  expect rig.clear_jam() == [note]
+  expect rig.visit(:clear_path) == [note]
   expect rig.recover().has_lost_track
   rig.expect_honest()
 }
@@ -35,12 +35,11 @@ test "a note that an attendant has left on the path isn't backed out of sight" {
   rig.machine.plan_picks([[:snag(5), :jam(0)]])
   rig.machine.cut_power_after(50)
   expect rig.pay(10) fails Offline {}
-  rig.machine.open_cover()
-  rig.machine.close_cover()
+  _ = rig.visit(:look)
   rig.reboot()
   expect rig.recover() fails Fault.jammed(0)
 
-  expect rig.clear_jam().size == 1
+  expect rig.visit(:clear_path).size == 1
   expect rig.recover().phase == :ended(:not_paid)
   rig.expect_honest()
 }
@@ -50,27 +49,22 @@ test "however often it's tried, a recovery succeeds only if the path is clear" {
   set_time_limit(120s)
   call = each(Call.all)
   has_visit = each(false, true)
-  var start = stocked([five, ten, ten]), own = List<Note>()
-  if call is not :pay { own = start.put_in([five, ten]) }
-  if call is :accept { own += [start.insert(ten), start.insert(ten)] }
+  var start = stocked([five, ten, ten])
+  own = start.prepare(call, deposit: [five, ten], waiting: [ten, ten])
   start.machine.plan_mishaps([each(Mishap.smooth, :extra(1, 60), :extra(1, 400))])
   for cut in 0..750 by 17 {
     var trial = start.duplicate()
     trial.machine.cut_power_after(cut)
     expect trial.make(call) fails Offline {}
     trial.machine.stick(:belt)
-    if has_visit {
-      trial.machine.open_cover()
-      trial.machine.close_cover()
-    }
-
+    if has_visit { _ = trial.visit(:look) }
     trial.reboot()
     for _ in 0..15 {
       _ = trial.recover() catch Fault(_) { continue }
       expect trial.machine.notes_on_path().is_empty()
     }
 
-    removed = trial.clear_jam()
+    removed = trial.visit(:clear_path)
     job = trial.recover()
     trial.expect_honest()
     received = trial.machine.take_notes()

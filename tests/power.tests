@@ -212,7 +212,7 @@ test "a visit during a sale is remembered, wherever the power fails in its recov
     var trial = start.duplicate(), has_finished = true
     trial.machine.plan_mishaps([Mishap.smooth] + [Mishap.misfeed; 6])
     expect trial.sell(5) fails Fault.feeder_stuck(:slot)
-    expect trial.clear_jam().is_empty()
+    expect trial.visit(:clear_path).is_empty()
     trial.machine.cut_power_after(cut)
     _ = trial.recover() catch Offline {} { has_finished = false }
 
@@ -233,7 +233,7 @@ test "a note that's taken from the path while the power is off is never paid" {
     var trial = start.duplicate()
     trial.machine.cut_power_after(cut)
     _ = trial.pay(15) catch Offline {} {}
-    removed = value_of(trial.clear_jam())
+    removed = value_of(trial.visit(:clear_path))
     trial.reboot()
     job = trial.recover()
     trial.expect_honest()

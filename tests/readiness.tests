@@ -20,7 +20,7 @@ test "a power cut at the very start of a call makes a recovery due" {
 
 test "a cover that was opened before a call makes a recovery due" {
   var rig = three_stores([])
-  _ = rig.clear_jam()
+  _ = rig.visit(:clear_path)
   expect rig.accept() fails Fault.cover_opened
   expect rig.give_back() fails Refusal.needs_recovery
 }
@@ -29,8 +29,7 @@ test "whichever call fails, and however early, every call is refused until a rec
   call = each(Call.all)
   is_power_cut = each(true, false)
   var start = three_stores([ten])
-  if call is not :pay { _ = start.put_in([ten, fifty]) }
-  if call is :accept { _ = start.insert(five) }
+  _ = start.prepare(call, deposit: [ten, fifty], waiting: [five])
   for operations in 0..20 {
     var trial = start.duplicate()
     if is_power_cut {

@@ -70,6 +70,24 @@ pub fn Rig.recover(edit self) -> Job {
 
 pub type Call = accept | give_back | confirm | cancel | pay | sell
 
+// Gives the call what it needs: the deposit, unless it's a payout, and the notes that are waiting
+// in the slot if it's to accept one. Returns the customer's notes.
+pub fn Rig.prepare(
+  edit self,
+  call: Call,
+  deposit: [Denomination],
+  waiting: [Denomination],
+) -> List<Note> {
+  if call is :pay { return [] }
+
+  var own = @put_in(deposit)
+  if call is :accept {
+    for denomination in waiting { own.push(@insert(denomination)) }
+  }
+
+  own
+}
+
 // Makes any of the calls that move notes. A payout is of ten, and so is a sale's change.
 pub fn Rig.make(edit self, call: Call) {
   match call {
@@ -96,12 +114,21 @@ pub fn Rig.duplicate(self) -> Rig {
   Rig { setup: @setup, machine, driver }
 }
 
-// An attendant clears the path, and keeps what was on it.
-pub fn Rig.clear_jam(edit self) -> List<Note> {
+pub type Chore = look | clear_path | clear_visible_path | empty(Holder) | empty_box
+
+// An attendant opens the cover, does the chore and closes it. Returns the notes that they took.
+pub fn Rig.visit(edit self, chore: Chore) -> List<Note> {
   @machine.open_cover()
-  notes = @machine.clear_path()
+  taken = match chore {
+    :look => List<Note>()
+    :clear_path => @machine.clear_path()
+    :clear_visible_path => @machine.clear_visible_path()
+    :empty(holder) => @machine.empty(holder)
+    :empty_box => @machine.empty_box()
+  }
+
   @machine.close_cover()
-  notes
+  taken
 }
 
 // Prints a note and lays it in the slot.

@@ -109,9 +109,7 @@ test "a sale with no change is made even if the reject box is full" {
   _ = rig.recover()
   expect rig.sell(20) fails Fault.box_full
 
-  rig.machine.open_cover()
-  _ = rig.machine.empty_box()
-  rig.machine.close_cover()
+  _ = rig.visit(:empty_box)
   expect rig.recover() == sold(3, 20, 20, 0)
   rig.expect_exact()
 }
@@ -124,9 +122,7 @@ test "a reject box that fills with change in the slot holds the deposit until it
   expect rig.recover() fails Fault.box_full
   expect rig.machine.take_notes().is_empty()
 
-  rig.machine.open_cover()
-  _ = rig.machine.empty_box()
-  rig.machine.close_cover()
+  _ = rig.visit(:empty_box)
   expect rig.recover() == Job { number: 4, phase: :ended(:returned), amount: 20, settled: 20 }
   expect rig.machine.take_notes() == deposit
   rig.expect_exact()
@@ -203,7 +199,7 @@ test "if the change is taken out of a jam, the deposit is returned" {
   deposit = rig.put_in([twenty])
   rig.machine.plan_mishaps([:jam(600)])
   expect rig.sell(10) fails Fault.jammed(_)
-  expect value_of(rig.clear_jam()) == 10
+  expect value_of(rig.visit(:clear_path)) == 10
   expect rig.recover()
     == Job { number: 2, phase: :ended(:returned), amount: 20, settled: 20, has_lost_track: true }
   expect rig.machine.take_notes() == deposit
@@ -220,7 +216,7 @@ test "if the deposit jams, the sale stands and its change is never shut in" {
   expect rig.recover() fails Fault.jammed(_)
   expect rig.machine.is_shutter_open
 
-  expect value_of(rig.clear_jam()) == 20
+  expect value_of(rig.visit(:clear_path)) == 20
   expect rig.recover() == Job { ..sold(2, 20, 10, 10), has_lost_track: true }
   expect rig.driver.counts().totals.paid == 10 and rig.driver.counts().totals.uncertain == 20
   rig.expect_honest()
@@ -232,7 +228,7 @@ test "a sale whose change a stuck shutter hides isn't made" {
   with Machine = edit rig.machine { Machine.set_shutter(false) }
   rig.machine.stick(:shutter)
   expect rig.sell(10) fails Fault.shutter_stuck
-  _ = rig.clear_jam()
+  _ = rig.visit(:clear_path)
   expect rig.recover() == Job { number: 2, phase: :ended(:returned), amount: 20, settled: 20 }
   expect rig.machine.take_notes() == deposit
   rig.expect_exact()

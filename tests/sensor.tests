@@ -30,9 +30,7 @@ test "a slot that reads as empty is believed once an attendant has been" {
   var rig = three_stores([ten; 15])
   rig.machine.blind_sensor(:slot)
   expect rig.pay(10) fails Fault.reads_empty(:slot)
-  rig.machine.open_cover()
-  _ = rig.machine.empty(:slot)
-  rig.machine.close_cover()
+  _ = rig.visit(:empty(:slot))
   expect rig.recover()
     == Job { number: 16, phase: :ended(:not_paid), amount: 10, has_lost_track: true }
   expect rig.driver.counts().stores[1] == Pile { notes: List.filled(14, ten) }
@@ -116,8 +114,7 @@ fn expect_all_or_nothing(call: Call) {
   holder = each(Holder.slot, :drum)
   count = each<Size?>(1, none)
   var start = stocked([five, five])
-  if call is not :pay { _ = start.put_in([ten, five]) }
-  if call is :accept { _ = start.insert(twenty) }
+  _ = start.prepare(call, deposit: [ten, five], waiting: [twenty])
 
   var smooth = start.duplicate(), undone = start.state()
   first = smooth.machine.readings

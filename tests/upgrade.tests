@@ -46,7 +46,7 @@ test "a confirmed deposit with a note on the path is credited" {
     "ffffffffff02ffffffff00ffffff01ffffffffffffffffff",
   )
 
-  _ = rig.clear_jam()
+  _ = rig.visit(:clear_path)
   expect rig.recover()
     == Job { number: 3, phase: :ended(:credited), amount: 20, settled: 20, has_lost_track: true }
   rig.expect_honest()
@@ -63,7 +63,7 @@ test "a payout that was being presented is paid if the shutter has opened" {
     "0001ffffff01ffffffff00ffffff01ffffffffffffffffff",
   )
 
-  _ = rig.clear_jam()
+  _ = rig.visit(:clear_path)
   (is_open, ending, settled) = each((true, Ending.paid, 15), (false, Ending.not_paid, 0))
   with Machine = edit rig.machine { Machine.set_shutter(is_open) }
   expect rig.recover() == Job { number: 3, phase: :ended(ending), amount: 15, settled }
