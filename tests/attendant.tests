@@ -4,6 +4,7 @@ import ../recycler { Job, Pile, Refusal }
 import ../setup { Denomination }
 import ../simulator { Mishap }
 import ./rig { Call, Chore, Rig, serials, stocked, value_of }
+import ./sweep { sweep }
 
 test "a note that's taken out of a jam isn't counted as paid" {
   var rig = stocked([five, ten])
@@ -82,38 +83,35 @@ test "each outcome is true, at whatever point of a call the cover is opened" {
   deposit: List<Denomination> = if call is :sell | :give_back { [ten, five] } else { [ten] }
   own = start.prepare(call, deposit, waiting: [twenty])
 
-  var operations = 0
-  loop {
-    var trial = start.duplicate(), has_finished = true
-    trial.machine.open_cover_after(operations)
-    trial.make(call) catch Fault(:cover_opened) { has_finished = false }
-    if has_finished { break }
+  operations = sweep(
+    :opened_cover,
+    () => start.duplicate(),
+    (edit trial) => trial.make(call),
+    (edit trial, _) => {
+      _ = trial.visit(chore)
+      job = trial.recover()
+      trial.expect_honest()
+      received = trial.machine.take_notes()
+      expect value_of(received) >= trial.driver.counts().totals.returned
+      if call is :sell {
+        expect trial.driver.counts().totals.paid == job.change
+        expect job.phase == :ended(:sold) or serials(received) == serials(own)
+      }
 
-    _ = trial.visit(chore)
-    job = trial.recover()
-    trial.expect_honest()
-    received = trial.machine.take_notes()
-    expect value_of(received) >= trial.driver.counts().totals.returned
-    if call is :sell {
-      expect trial.driver.counts().totals.paid == job.change
-      expect job.phase == :ended(:sold) or serials(received) == serials(own)
-    }
+      // A note that never came back is still in the job's amount.
+      if call is :give_back {
+        expect job.phase == :ended(:returned) and received.all(note => own.has(note))
+        expect job.amount == 15 or (job.amount == 10 and received.has(own[1]))
+      }
 
-    // A note that never came back is still in the job's amount.
-    if call is :give_back {
-      expect job.phase == :ended(:returned) and received.all(note => own.has(note))
-      expect job.amount == 15 or (job.amount == 10 and received.has(own[1]))
-    }
-
-    match job.phase {
-      :ended(:returned) => expect job.has_lost_track or serials(received) == serials(own)
-      :ended(:paid) => expect value_of(received) == 10
-      :ended(:sold) => expect value_of(received) == 10 and job.settled == 5 and job.change == 10
-      else => expect job.phase.is_idle() and received.is_empty()
-    }
-
-    operations += 1
-  }
+      match job.phase {
+        :ended(:returned) => expect job.has_lost_track or serials(received) == serials(own)
+        :ended(:paid) => expect value_of(received) == 10
+        :ended(:sold) => expect value_of(received) == 10 and job.settled == 5 and job.change == 10
+        else => expect job.phase.is_idle() and received.is_empty()
+      }
+    },
+  )
 
   expect operations > 700  // Each of the calls runs the belt further than this.
 }

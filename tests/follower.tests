@@ -5,6 +5,7 @@ import ../core/samples { five, ten }
 import ../machine { Fault, Offline, max_pick_gap }
 import ../simulator { Note }
 import ./rig { Chore, Rig, stocked }
+import ./sweep { sweep }
 
 // The first store has a five, the second four tens, and the mixed one a fifth ten.
 fn five_tens() -> Rig { stocked([five, ten, ten, ten, ten, ten]) }
@@ -37,16 +38,19 @@ test "a follower isn't missed when the cover is opened during a power cut" {
   var start = five_tens()
   start.machine.plan_mishaps([:extra(1, each(300, 528))])
   chore = each(Chore.clear_path, :look)
-  for cut in 0..=700 {
-    var trial = start.duplicate()
-    trial.machine.cut_power_after(cut)
-    expect trial.pay(10) fails Offline {}
-    _ = trial.visit(chore)
-    trial.reboot()
-    _ = trial.recover()
-    trial.expect_honest()
-    expect trial.machine.take_notes().is_empty()
-  }
+  _ = sweep(
+    :power_cut,
+    () => start.duplicate(),
+    (edit trial) => { expect trial.pay(10) fails Offline {} },
+    (edit trial, _) => {
+      _ = trial.visit(chore)
+      trial.reboot()
+      _ = trial.recover()
+      trial.expect_honest()
+      expect trial.machine.take_notes().is_empty()
+    },
+    until: 701,
+  )
 }
 
 test "a follower goes to the reject box, and another store makes the payout" {

@@ -4,6 +4,7 @@ import ../core/samples { five, ten }
 import ../machine { Fault, Offline }
 import ../simulator { Mishap }
 import ./rig { Call, Rig, serials, stocked, value_of }
+import ./sweep { sweep }
 
 test "a customer's note that sticks out of sight stays a jam, and the job says so" {
   var rig = Rig()
@@ -52,32 +53,36 @@ test "however often it's tried, a recovery succeeds only if the path is clear" {
   var start = stocked([five, ten, ten])
   own = start.prepare(call, deposit: [five, ten], waiting: [ten, ten])
   start.machine.plan_mishaps([each(Mishap.smooth, :extra(1, 60), :extra(1, 400))])
-  for cut in 0..750 by 17 {
-    var trial = start.duplicate()
-    trial.machine.cut_power_after(cut)
-    expect trial.make(call) fails Offline {}
-    trial.machine.stick(:belt)
-    if has_visit { _ = trial.visit(:look) }
-    trial.reboot()
-    for _ in 0..15 {
-      _ = trial.recover() catch Fault(_) { continue }
-      expect trial.machine.notes_on_path().is_empty()
-    }
+  _ = sweep(
+    :power_cut,
+    () => start.duplicate(),
+    (edit trial) => { expect trial.make(call) fails Offline {} },
+    (edit trial, _) => {
+      trial.machine.stick(:belt)
+      if has_visit { _ = trial.visit(:look) }
+      trial.reboot()
+      for _ in 0..15 {
+        _ = trial.recover() catch Fault(_) { continue }
+        expect trial.machine.notes_on_path().is_empty()
+      }
 
-    removed = trial.visit(:clear_path)
-    job = trial.recover()
-    trial.expect_honest()
-    received = trial.machine.take_notes()
-    if call is :pay { expect received.is_empty() }
+      removed = trial.visit(:clear_path)
+      job = trial.recover()
+      trial.expect_honest()
+      received = trial.machine.take_notes()
+      if call is :pay { expect received.is_empty() }
 
-    // After a visit the deposit is returned, so the stuck belt may catch one of its notes too.
-    if call is :sell | :give_back {
-      expect serials(received + removed.filter(note => own.has(note))) == serials(own)
-    }
+      // After a visit the deposit is returned, so the stuck belt may catch one of its notes too.
+      if call is :sell | :give_back {
+        expect serials(received + removed.filter(note => own.has(note))) == serials(own)
+      }
 
-    if job.phase is :ended(:returned) {
-      expect job.settled <= value_of(received)
-      expect job.has_lost_track or serials(received) == serials(own)
-    }
-  }
+      if job.phase is :ended(:returned) {
+        expect job.settled <= value_of(received)
+        expect job.has_lost_track or serials(received) == serials(own)
+      }
+    },
+    until: 750,
+    step: 17,
+  )
 }

@@ -5,6 +5,7 @@ import ../machine { Fault, Offline }
 import ../recycler { Job, Pile, Refusal }
 import ../simulator { Mishap, Simulator }
 import ./rig { Rig, one_store, serials, sold, stocked, value_of }
+import ./sweep { sweep }
 
 // Runs the work with each cut in turn, until there's one that it finishes before. After each, the
 // power fails again during the recovery, and then the check is given the job that's reported.
@@ -13,23 +14,21 @@ fn at_every_cut(
   work: fn(edit Rig) fails Offline | Fault | Refusal,
   check: fn(edit Rig, Job),
 ) {
-  var cut = 0
-  loop {
-    var trial = start.duplicate(), has_finished = true
-    trial.machine.cut_power_after(cut)
-    work(edit trial) catch Offline {} { has_finished = false }
+  _ = sweep(
+    :power_cut,
+    () => start.duplicate(),
+    (edit trial) => work(edit trial),
+    (edit trial, cut) => {
+      trial.reboot()
+      trial.machine.cut_power_after(second_cut(cut))
+      _ = trial.recover() catch Offline {} {}
 
-    trial.reboot()
-    trial.machine.cut_power_after(second_cut(cut))
-    _ = trial.recover() catch Offline {} {}
-
-    trial.reboot()
-    job = trial.recover()
-    trial.expect_exact()
-    check(edit trial, job)
-    if has_finished { return }
-    cut += 1
-  }
+      trial.reboot()
+      job = trial.recover()
+      trial.expect_exact()
+      check(edit trial, job)
+    },
+  )
 }
 
 // Half of these fall among a recovery's first reads and writes, and the rest are spread over it.
@@ -186,19 +185,23 @@ test "change that has been shown is never shut in, by the sale or by its recover
   var start = one_store([ten])
   _ = start.put_in([twenty, ten])
   var has_opened = false
-  for cut in 700..3000 {
-    var trial = start.duplicate()
-    trial.machine.cut_power_after(cut)
-    _ = trial.sell(20) catch Offline {} {}
-    has_opened = has_opened or trial.machine.is_shutter_open
-    if not has_opened { continue }
+  _ = sweep(
+    :power_cut,
+    () => start.duplicate(),
+    (edit trial) => { _ = trial.sell(20) },
+    (edit trial, cut) => {
+      has_opened = has_opened or trial.machine.is_shutter_open
+      if not has_opened { return }
 
-    expect trial.machine.is_shutter_open
-    trial.reboot()
-    trial.machine.cut_power_after(second_cut(cut))
-    _ = trial.recover() catch Offline {} {}
-    expect value_of(trial.machine.take_notes()) == 10
-  }
+      expect trial.machine.is_shutter_open
+      trial.reboot()
+      trial.machine.cut_power_after(second_cut(cut))
+      _ = trial.recover() catch Offline {} {}
+      expect value_of(trial.machine.take_notes()) == 10
+    },
+    from: 700,
+    until: 3000,
+  )
 
   expect has_opened
 }
@@ -207,40 +210,44 @@ test "a visit during a sale is remembered, wherever the power fails in its recov
   set_time_limit(120s)
   var start = stocked([five, ten])
   deposit = start.put_in([twenty])
-  var cut = 0
-  loop {
-    var trial = start.duplicate(), has_finished = true
-    trial.machine.plan_mishaps([Mishap.smooth] + [Mishap.misfeed; 6])
-    expect trial.sell(5) fails Fault.feeder_stuck(:slot)
-    expect trial.visit(:clear_path).is_empty()
-    trial.machine.cut_power_after(cut)
-    _ = trial.recover() catch Offline {} { has_finished = false }
-
-    trial.reboot()
-    expect trial.recover() == Job { number: 3, phase: :ended(:returned), amount: 20, settled: 20 }
-    expect trial.machine.take_notes() == deposit
-    trial.expect_exact()
-    if has_finished { return }
-    cut += 1
-  }
+  _ = sweep(
+    :power_cut,
+    () => {
+      var trial = start.duplicate()
+      trial.machine.plan_mishaps([Mishap.smooth] + [Mishap.misfeed; 6])
+      expect trial.sell(5) fails Fault.feeder_stuck(:slot)
+      expect trial.visit(:clear_path).is_empty()
+      trial
+    },
+    (edit trial) => { _ = trial.recover() },
+    (edit trial, _) => {
+      trial.reboot()
+      expect trial.recover() == Job { number: 3, phase: :ended(:returned), amount: 20, settled: 20 }
+      expect trial.machine.take_notes() == deposit
+      trial.expect_exact()
+    },
+  )
 }
 
 test "a note that's taken from the path while the power is off is never paid" {
   set_time_limit(120s)
   start = stocked([five, ten])
   last_cut = 1600
-  for cut in 0..=last_cut {
-    var trial = start.duplicate()
-    trial.machine.cut_power_after(cut)
-    _ = trial.pay(15) catch Offline {} {}
-    removed = value_of(trial.visit(:clear_path))
-    trial.reboot()
-    job = trial.recover()
-    trial.expect_honest()
-    expect value_of(trial.machine.take_notes()) == if job.phase == :ended(:paid) { 15 } else { 0 }
-    expect trial.driver.counts().totals.uncertain >= removed
-    if cut == last_cut { expect job.phase == :ended(:paid) }
-  }
+  _ = sweep(
+    :power_cut,
+    () => start.duplicate(),
+    (edit trial) => { _ = trial.pay(15) },
+    (edit trial, cut) => {
+      removed = value_of(trial.visit(:clear_path))
+      trial.reboot()
+      job = trial.recover()
+      trial.expect_honest()
+      expect value_of(trial.machine.take_notes()) == if job.phase == :ended(:paid) { 15 } else { 0 }
+      expect trial.driver.counts().totals.uncertain >= removed
+      if cut == last_cut { expect job.phase == :ended(:paid) }
+    },
+    until: last_cut + 1,
+  )
 }
 
 test "a note that was being picked from a full store goes back to it" {

@@ -3,6 +3,7 @@ import ../core/samples { fifty, five, ten }
 import ../machine { Fault, Offline }
 import ../recycler { Refusal }
 import ./rig { Call, three_stores }
+import ./sweep { Interruption, sweep }
 
 test "a power cut at the very start of a call makes a recovery due" {
   var rig = three_stores([])
@@ -27,33 +28,37 @@ test "a cover that was opened before a call makes a recovery due" {
 
 test "whichever call fails, and however early, every call is refused until a recovery succeeds" {
   call = each(Call.all)
-  is_power_cut = each(true, false)
+  interruption = each(Interruption.all)
   var start = three_stores([ten])
   _ = start.prepare(call, deposit: [ten, fifty], waiting: [five])
-  for operations in 0..20 {
-    var trial = start.duplicate()
-    if is_power_cut {
-      trial.machine.cut_power_after(operations)
-      expect trial.make(call) fails Offline {}
-      trial.machine.restore_power()
-    } else {
-      trial.machine.open_cover_after(operations)
-      expect trial.make(call) fails Fault.cover_opened
-      expect trial.recover() fails Fault.cover_opened
-      trial.machine.close_cover()
-    }
+  _ = sweep(
+    interruption,
+    () => start.duplicate(),
+    (edit trial) => match interruption {
+      :power_cut => {
+        expect trial.make(call) fails Offline {}
+        trial.machine.restore_power()
+      }
+      :opened_cover => {
+        expect trial.make(call) fails Fault.cover_opened
+        expect trial.recover() fails Fault.cover_opened
+        trial.machine.close_cover()
+      }
+    },
+    (edit trial, _) => {
+      before = trial.machine.operations
+      expect trial.accept() fails Refusal.needs_recovery
+      expect trial.give_back() fails Refusal.needs_recovery
+      expect trial.confirm() fails Refusal.needs_recovery
+      expect trial.cancel() fails Refusal.needs_recovery
+      expect trial.sell(60) fails Refusal.needs_recovery
+      expect trial.pay(10) fails Refusal.needs_recovery
+      expect trial.machine.operations == before
 
-    before = trial.machine.operations
-    expect trial.accept() fails Refusal.needs_recovery
-    expect trial.give_back() fails Refusal.needs_recovery
-    expect trial.confirm() fails Refusal.needs_recovery
-    expect trial.cancel() fails Refusal.needs_recovery
-    expect trial.sell(60) fails Refusal.needs_recovery
-    expect trial.pay(10) fails Refusal.needs_recovery
-    expect trial.machine.operations == before
-
-    _ = trial.recover()
-    _ = trial.machine.take_notes()
-    expect trial.accept() == :slot_empty
-  }
+      _ = trial.recover()
+      _ = trial.machine.take_notes()
+      expect trial.accept() == :slot_empty
+    },
+    until: 20,
+  )
 }
