@@ -38,27 +38,45 @@ test "a slot that reads as empty is believed once an attendant has been" {
   rig.expect_honest()
 }
 
-// Runs the work with each of its readings wrong in turn, recovers if that's a fault, and checks.
+// The job, and which notes are in each holder.
+fn Rig.state(self) -> (Job, List<List<Int>>) {
+  places = holders(@setup.stores.size)
+  (@driver.job(), places.map(holder => serials(@machine.notes_in(holder))))
+}
+
+// Has the holder read as empty from each of the work's readings in turn, for `count` readings or
+// else until it's mended. Recovers if that's a fault, and then checks.
 fn with_each_wrong_reading(
   start: Rig,
   holder: Holder,
   work: fn(edit Rig) fails Fault | Refusal | Offline,
   check: fn(edit Rig),
+  count: Size? = 1,
 ) {
-  var trial = start.duplicate()
-  first = trial.machine.readings
-  work(edit trial)
-  for after in 0..trial.machine.readings - first {
-    trial = start.duplicate()
-    trial.machine.blind_sensor(holder, after, count: 1)
+  var smooth = start.duplicate()
+  first = smooth.machine.readings
+  work(edit smooth)
+  for after in 0..smooth.machine.readings - first {
+    var trial = start.duplicate()
+    trial.machine.blind_sensor(holder, after, count)
     work(edit trial) catch Fault(fault) {
       expect fault == :reads_empty(holder)
+      if count is none { trial.expect_recovery_stopped_by(fault) }
+      trial.machine.mend_sensor()
       _ = trial.recover()
     }
 
     check(edit trial)
     trial.expect_exact()
   }
+}
+
+// A recovery after a restart fails in the same way, and moves neither a note nor the shutter.
+fn Rig.expect_recovery_stopped_by(edit self, fault: Fault) {
+  stopped = (@state().1, @machine.is_shutter_open)
+  @reboot()
+  expect @recover() fails Fault(again) and again == fault
+  expect (@state().1, @machine.is_shutter_open) == stopped
 }
 
 test "one wrong reading of the slot never shows more than is reported as paid" {
@@ -103,45 +121,26 @@ test "a drum that reads as empty stops a cancel, and keeps its notes" {
   rig.expect_exact()
 }
 
-// The job, and which notes are in each holder.
-fn Rig.state(self) -> (Job, List<List<Int>>) {
-  places = holders(@setup.stores.size)
-  (@driver.job(), places.map(holder => serials(@machine.notes_in(holder))))
-}
-
-// Has the holder read as empty from each reading of the call in turn, once or until it's mended.
+// The slot or the drum reads as empty once, or until it's mended.
 fn expect_all_or_nothing(call: Call) {
-  holder = each(Holder.slot, :drum)
-  count = each<Size?>(1, none)
   var start = stocked([five, five])
   _ = start.prepare(call, deposit: [ten, five], waiting: [twenty])
 
   var smooth = start.duplicate(), undone = start.state()
-  first = smooth.machine.readings
   smooth.make(call)
   if call is :pay {
     undone.0 = Job { number: 3, phase: :ended(:not_paid), amount: 10 }
   }
 
-  for after in 0..smooth.machine.readings - first {
-    var trial = start.duplicate()
-    trial.machine.blind_sensor(holder, after, count)
-    trial.make(call) catch Fault(fault) {
-      expect fault == :reads_empty(holder)
-      if count is none {
-        stopped = (trial.state().1, trial.machine.is_shutter_open)
-        trial.reboot()
-        expect trial.recover() fails Fault(again) and again == fault
-        expect (trial.state().1, trial.machine.is_shutter_open) == stopped
-      }
-
-      trial.machine.mend_sensor()
-      _ = trial.recover()
-    }
-
-    expect trial.state() == smooth.state() or trial.state() == undone
-    trial.expect_exact()
-  }
+  with_each_wrong_reading(
+    start,
+    each(Holder.slot, :drum),
+    (edit trial) => trial.make(call),
+    (edit trial) => {
+      expect trial.state() == smooth.state() or trial.state() == undone
+    },
+    count: each<Size?>(1, none),
+  )
 }
 
 test "whenever the slot or the drum reads as empty, a deposit's call is done in full or not at all" {
