@@ -1,9 +1,9 @@
 import ../core/samples { fifty, five, ten, twenty }
 import ../machine { Fault, Machine }
-import ../recycler { Job, Pile, Refusal }
+import ../recycler { Job, Pile, Refusal, Totals }
 import ../setup { Denomination }
 import ../simulator { Mishap }
-import ./rig { Call, Chore, Rig, serials, stocked, value_of }
+import ./rig { Call, Chore, Rig, serials, stocked, three_stores, value_of }
 import ./sweep { sweep }
 
 test "a note that's taken out of a jam isn't counted as paid" {
@@ -191,5 +191,34 @@ test "a note that's left on the path of a machine at rest goes to the reject box
   rig.reboot()
   expect rig.recover() == Job { number: 1, phase: :ended(:credited), amount: 5, settled: 5 }
   expect rig.machine.reject_box == [stray] and not rig.driver.counts().rejects.is_exact
+  rig.expect_honest()
+}
+
+test "a store that an attendant empties is collected, and the others go on paying" {
+  var rig = three_stores([five, five, ten, ten, ten])
+  _ = rig.visit(:empty(:store(1)))
+  _ = rig.recover()
+  expect rig.driver.counts().totals == Totals { accepted: 40, collected: 30 }
+  expect rig.driver.counts().stores[1] == Pile {}
+
+  expect not rig.driver.can_pay(20)
+  expect rig.pay(20) fails Refusal.no_change
+  expect rig.pay(10).settled == 10
+  expect rig.machine.take_notes().map(note => note.value) == [5, 5]
+  rig.expect_exact()
+}
+
+test "a jam before the head sends the rest of a confirmed deposit to the reject box" {
+  var rig = three_stores([])
+  _ = rig.put_in([five; 20])
+  rig.machine.plan_mishaps([:jam(50)])
+  expect rig.confirm() fails Fault.jammed(0)
+  _ = rig.visit(:clear_path)
+  expect rig.recover()
+    == Job { number: 1, phase: :ended(:credited), amount: 100, settled: 100, has_lost_track: true }
+
+  counts = rig.driver.counts()
+  expect rig.machine.reject_box.size == 19 and not counts.rejects.is_exact
+  expect counts.stores.all(pile => pile == Pile {}) and counts.totals.uncertain == 100
   rig.expect_honest()
 }

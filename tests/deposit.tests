@@ -1,6 +1,7 @@
 import ../core/samples { fifty, five, small_machine, ten, twenty }
 import ../machine { Fault, Machine, Memory }
 import ../recycler { Driver, Job, Refusal }
+import ../setup { Setup, Store }
 import ../simulator { Mishap, Note }
 import ./rig { Rig, serials, stocked }
 
@@ -112,4 +113,30 @@ test "new books can't be started while the machine has notes" {
   with Machine, Memory = edit rig.machine {
     expect Driver.install(small_machine()) fails Refusal.not_empty
   }
+}
+
+// Each of the two stores has one place, and both take tens.
+fn overlapping_stores() -> Rig {
+  stores: List<Store> = [
+    Store { values: [5, 10], capacity: 1 },
+    Store { values: [10, 20], capacity: 1 },
+  ]
+
+  Rig(setup: Setup([five, ten, twenty, fifty], 100, stores, 20))
+}
+
+test "a ten is handed back if it would take the only place for the five before it" {
+  var rig = overlapping_stores()
+  _ = rig.put_in([five])
+  _ = rig.insert(ten)
+  expect rig.accept() == :handed_back(:stores_full)
+  rig.expect_exact()
+}
+
+test "a ten and then a five both find a place in stores that overlap" {
+  var rig = overlapping_stores()
+  _ = rig.put_in([ten, five])
+  expect rig.confirm().settled == 15
+  expect rig.driver.counts().stores.map(pile => pile.notes) == [[five], [ten]]
+  rig.expect_exact()
 }

@@ -200,3 +200,14 @@ test "a sale's change that's still in the slot doesn't come with the note" {
   expect rig.give_back() == :last_note(20) and rig.machine.take_notes() == notes
   rig.expect_exact()
 }
+
+test "a deposit whose only note was given back can be sold at a price of zero" {
+  var rig = three_stores([])
+  notes = rig.put_in([ten])
+  expect rig.give_back() == :last_note(10)
+  expect rig.driver.offer(0) == 0 and rig.driver.offer(1) is none
+  expect rig.sell(1) fails Refusal.price_above_total
+  expect rig.sell(0) == :made(sold(1, 0, 0, 0))
+  expect rig.machine.take_notes() == notes
+  rig.expect_exact()
+}

@@ -86,3 +86,24 @@ test "an overshoot of an unconfirmed deposit's note loses track" {
   expect rig.driver.counts().rejects == Rejects { is_exact: false }
   rig.expect_honest()
 }
+
+// This is a limit that the README gives.
+test "if every pick overshoots, a payout empties its store into the reject box" {
+  var rig = three_stores([ten; 30])
+  rig.machine.plan_mishaps([Mishap.overshoot; 30])
+  expect rig.pay(10) fails Refusal.no_change
+  expect rig.driver.job() == Job { number: 31, phase: :ended(:not_paid), amount: 10 }
+  expect rig.driver.counts().stores[1] == Pile {}
+  expect rig.driver.counts().rejects == Rejects { tally: Tally { notes: 30, value: 300 } }
+  rig.expect_exact()
+}
+
+test "if every pick overshoots, a payout stops once the reject box is full" {
+  var rig = three_stores([ten; 30], box_capacity: 5)
+  rig.machine.plan_mishaps([Mishap.overshoot; 30])
+  expect rig.pay(10) fails Fault.box_full
+  expect rig.recover() == Job { number: 31, phase: :ended(:not_paid), amount: 10 }
+  expect rig.driver.counts().stores[1] == Pile { notes: List.filled(25, ten) }
+  expect rig.driver.counts().rejects == Rejects { tally: Tally { notes: 5, value: 50 } }
+  rig.expect_exact()
+}

@@ -1,7 +1,7 @@
 import ../core/samples { fifty, five, ten, twenty }
 import ../recycler { Job, Refusal }
 import ../simulator { Mishap, Note }
-import ./rig { Rig, serials, stocked, value_of }
+import ./rig { Rig, serials, stocked, three_stores, value_of }
 
 test "change is made of the notes that were deposited" {
   var rig = Rig()
@@ -87,4 +87,20 @@ test "nothing is presented if another note follows one to the slot" {
   expect rig.pay(10) fails Refusal.no_change
   expect rig.machine.take_notes().is_empty()
   rig.expect_honest()
+}
+
+test "a payout is refused for an open deposit, then for want of change, then for a slot in use" {
+  var rig = three_stores([ten])
+  paper = Note { serial: 999, value: 0, length: 160, thickness: 100 }
+  rig.machine.insert(paper)
+  expect rig.accept() == :handed_back(:unrecognized)
+  expect rig.pay(5) fails Refusal.deposit_open
+  expect rig.cancel() == Job { number: 2, phase: :ended(:returned), amount: 0, settled: 0 }
+  expect rig.pay(5) fails Refusal.no_change
+  expect rig.pay(10) fails Refusal.slot_occupied
+
+  expect rig.machine.take_notes() == [paper]
+  expect rig.pay(10) == Job { number: 3, phase: :ended(:paid), amount: 10, settled: 10 }
+  expect value_of(rig.machine.take_notes()) == 10
+  rig.expect_exact()
 }

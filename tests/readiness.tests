@@ -1,7 +1,7 @@
 // After any failure but a refusal, the driver does nothing until it has recovered.
-import ../core/samples { fifty, five, ten }
+import ../core/samples { fifty, five, ten, twenty }
 import ../machine { Fault, Offline }
-import ../recycler { Refusal }
+import ../recycler { Job, Refusal }
 import ./rig { Call, three_stores }
 import ./sweep { Interruption, sweep }
 
@@ -61,4 +61,17 @@ test "whichever call fails, and however early, every call is refused until a rec
     },
     until: 20,
   )
+}
+
+test "refusals for a full reject box leave the driver ready, and the slot and the job as they were" {
+  var rig = three_stores([five, ten], box_capacity: 1)
+  rig.machine.plan_mishaps([:scuff])
+  expect rig.pay(5) fails Refusal.no_change
+  expect rig.accept() == :slot_empty
+
+  note = rig.insert(twenty)
+  expect rig.accept() fails Refusal.box_full
+  expect rig.pay(15) fails Refusal.box_full
+  expect rig.machine.take_notes() == [note]
+  expect rig.driver.job() == Job { number: 3, phase: :ended(:not_paid), amount: 5 }
 }

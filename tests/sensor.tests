@@ -1,7 +1,7 @@
 // The slot or the drum reads as empty when it isn't.
 import ../core/samples { five, ten, twenty }
 import ../machine { Fault, Holder, Offline, holders }
-import ../recycler { Job, Pile, Refusal }
+import ../recycler { Job, Pile, Refusal, Totals }
 import ../setup { Denomination }
 import ./rig { Call, Rig, serials, stocked, three_stores, value_of }
 
@@ -207,4 +207,19 @@ test "however long the slot reads as empty, I get what I left in it and just wha
     expect not trial.driver.job().has_lost_track
     trial.expect_exact()
   }
+}
+
+test "a deposit that an attendant takes from a drum that reads as empty is uncertain" {
+  var rig = three_stores([])
+  _ = rig.put_in([ten, twenty])
+  rig.machine.blind_sensor(:drum)
+  expect rig.cancel() fails Fault.reads_empty(:drum)
+  _ = rig.visit(:empty(:drum))
+  expect rig.recover()
+    == Job { number: 1, phase: :ended(:returned), amount: 30, settled: 0, has_lost_track: true }
+
+  counts = rig.driver.counts()
+  expect counts.totals == Totals { accepted: 30, uncertain: 30 }
+  expect rig.machine.notes_in(:slot).is_empty() and counts.stores.all(pile => pile == Pile {})
+  rig.expect_honest()
 }
