@@ -7,12 +7,12 @@ pub module
 
 import ./core/job
 import ./core/journal
-import ./core/ledger { worth }
+import ./core/ledger { Ledger, worth }
 import ./core/mover { Mover }
 import ./core/payout
 import ./core/routing
 import ./core/transport
-import ./machine { Fault, Machine, Senses }
+import ./machine { Fault, Machine }
 import ./setup { Setup, Value }
 
 // Feeders, gates and the shutter move only through the functions that claim when they may.
@@ -97,10 +97,10 @@ pub fn Driver.install(take setup: Setup) -> Driver fails Refusal | machine.Fault
   if senses.path != 0 or senses.occupied != 0 or not senses.is_box_empty { fail Refusal.not_empty }
   Machine.reset_cover_latch()
 
-  var driver = Driver { mover: Mover(setup), is_ready: false }
-  driver.mover.save()
-  driver.settle()
-  driver
+  var state = Mover(setup)
+  state.save()
+  state.settle()
+  Driver { mover: state, is_ready: true }
 }
 
 // Reads the saved books after a restart. Nothing moves until `recover` is called.
@@ -122,6 +122,24 @@ pub fn Driver.recover(edit self) -> Job fails journal.MemoryError | machine.Faul
   @mover.recover()
   @is_ready = true
   @job()
+}
+
+// Every call that moves notes does its work through this, so that the rule on `Driver` has one
+// home. A recovery is due for as long as the work runs, so that a panic leaves it due too.
+fn Driver.when_ready<T>(
+  edit self,
+  work: fn(edit Mover) -> T fails Refusal | machine.Fault | machine.Offline,
+) -> T {
+  if not @is_ready { fail Refusal.needs_recovery }
+
+  @is_ready = false
+  outcome = work(edit @mover) catch Refusal(refusal) {
+    @is_ready = true
+    fail refusal
+  }
+
+  @is_ready = true
+  outcome
 }
 
 // The job that's under way, or else the last one. While a recovery is due, this may be out of date.
@@ -152,21 +170,21 @@ pub fn Driver.accept(edit self) -> Intake fails Refusal | machine.Fault | machin
     uses machine.Machine, machine.Memory {
   claim @total_paid() == (old self).total_paid()
 
-  @check_ready()
-  senses = @sense()
-  if not senses.has_notes(:slot) { return :slot_empty }
-  if senses.is_box_full { fail Refusal.box_full }
+  @when_ready((edit state) => {
+    senses = mover.sense(state.ledger)
+    if not senses.has_notes(:slot) { return :slot_empty }
+    if senses.is_box_full { fail Refusal.box_full }
 
-  @is_ready = false
-  mover.close_shutter()
-  if @job().phase.is_idle() { @mover.ledger.begin_deposit() }
-  moved = @mover.move_from(:slot)
-  @settle()
+    mover.close_shutter()
+    if state.ledger.job.phase.is_idle() { state.ledger.begin_deposit() }
+    moved = state.move_from(:slot)
+    state.settle()
 
-  if @job().phase is not :accepting { return :deposit_returned }
-  route = moved else return :handed_back(:wont_feed)
-  if route.verdict is :verified(note) { return :accepted(note.value) }
-  :handed_back(route.rejection else panic("a note that's handed back has a reason"))
+    if state.ledger.job.phase is not :accepting { return :deposit_returned }
+    route = moved else return :handed_back(:wont_feed)
+    if route.verdict is :verified(note) { return :accepted(note.value) }
+    :handed_back(route.rejection else panic("a note that's handed back has a reason"))
+  })
 }
 
 // Gives back the note that was accepted last, of those still in the deposit, which stays open
@@ -216,22 +234,21 @@ pub fn Driver.give_back(edit self) -> GiveBack fails Refusal | machine.Fault | m
     }
   }
 
-  @start_on_deposit()
-  held = @mover.ledger.pile(:drum).notes.size
-  if held == 0 {
-    @is_ready = true
-    fail Refusal.no_notes
-  }
+  @when_ready((edit state) => {
+    check_deposit(state.ledger)
+    held = state.ledger.pile(:drum).notes.size
+    if held == 0 { fail Refusal.no_notes }
 
-  total = @job().amount
-  mover.close_shutter()
-  _ = @mover.move_from(:drum) else fail Fault.feeder_stuck(:drum)
-  @settle()
+    total = state.ledger.job.amount
+    mover.close_shutter()
+    _ = state.move_from(:drum) else fail Fault.feeder_stuck(:drum)
+    state.settle()
 
-  if @job().phase is not :accepting { return :deposit_returned(@job()) }
-  notes = held - @mover.ledger.pile(:drum).notes.size
-  value = total - @job().amount
-  if notes == 1 { :last_note(value) } else { :several(Tally { notes, value }) }
+    if state.ledger.job.phase is not :accepting { return :deposit_returned(state.ledger.job) }
+    notes = held - state.ledger.pile(:drum).notes.size
+    value = total - state.ledger.job.amount
+    if notes == 1 { :last_note(value) } else { :several(Tally { notes, value }) }
+  })
 }
 
 // Credits the deposit, and moves its notes to the stores.
@@ -239,13 +256,15 @@ pub fn Driver.confirm(edit self) -> Job fails Refusal | machine.Fault | machine.
     uses machine.Machine, machine.Memory {
   claim @total_paid() == (old self).total_paid()
 
-  @start_on_deposit()
+  @when_ready((edit state) => {
+    check_deposit(state.ledger)
 
-  // allow(slow-guard): It adds up the drum's notes once for each deposit.
-  @mover.ledger.confirm_deposit()
-  @mover.save()
-  @settle()
-  @job()
+    // allow(slow-guard): It adds up the drum's notes once for each deposit.
+    state.ledger.confirm_deposit()
+    state.save()
+    state.settle()
+    state.ledger.job
+  })
 }
 
 // Gives the deposit's own notes back.
@@ -253,11 +272,13 @@ pub fn Driver.cancel(edit self) -> Job fails Refusal | machine.Fault | machine.O
     uses machine.Machine, machine.Memory {
   claim @total_paid() == (old self).total_paid()
 
-  @start_on_deposit()
-  @mover.ledger.cancel_deposit()
-  @mover.save()
-  @settle()
-  @job()
+  @when_ready((edit state) => {
+    check_deposit(state.ledger)
+    state.ledger.cancel_deposit()
+    state.save()
+    state.settle()
+    state.ledger.job
+  })
 }
 
 // Whether the stores can make the amount, provided that no note turns out to be doubtful.
@@ -278,17 +299,17 @@ pub fn Driver.pay(edit self, amount: Size) -> Job fails Refusal | machine.Fault 
   // If the books show a way to make the amount, it's refused only after trying.
   claim if fails Refusal.no_change and (old self).can_pay(amount) { payout.run returned false }
 
-  @check_ready()
-  if not @job().phase.is_idle() { fail Refusal.deposit_open }
-  @prepare_payout(amount)
-  @mover.ledger.begin_payout(amount)
-  if not payout.run(edit @mover) {
-    @settle()
-    fail Refusal.no_change
-  }
+  @when_ready((edit state) => {
+    if not state.ledger.job.phase.is_idle() { fail Refusal.deposit_open }
+    prepare_payout(edit state, amount)
+    state.ledger.begin_payout(amount)
+    if not payout.run(edit state) {
+      state.settle()
+      fail Refusal.no_change
+    }
 
-  @is_ready = true
-  @job()
+    state.ledger.job
+  })
 }
 
 // The lowest price, at or above this one, for which the books show change from the open deposit.
@@ -340,60 +361,40 @@ pub fn Driver.sell(edit self, price: Size) -> Sale fails Refusal | machine.Fault
     payout.run returned false
   }
 
-  @start_on_deposit()
-  @prepare_change(price) catch Refusal(refusal) {
-    @is_ready = true
-    fail refusal
-  }
+  @when_ready((edit state) => {
+    check_deposit(state.ledger)
+    total = state.ledger.job.amount
+    if price > total { fail Refusal.price_above_total }
+    if price < total { prepare_payout(edit state, total - price) }
 
-  @mover.ledger.begin_sale(price)
-  if @job().is_sold() { @mover.save() } else { _ = payout.run(edit @mover) }
-  @settle()
+    state.ledger.begin_sale(price)
+    if state.ledger.job.is_sold() { state.save() } else { _ = payout.run(edit state) }
+    state.settle()
 
-  if @job().phase is :accepting { fail Refusal.no_change }
-  if @job().is_sold() { :made(@job()) } else { :deposit_returned(@job()) }
-}
-
-fn Driver.prepare_change(edit self, price: Size) {
-  total = @job().amount
-  if price > total { fail Refusal.price_above_total }
-  if price < total { @prepare_payout(total - price) }
+    outcome = state.ledger.job
+    if outcome.phase is :accepting { fail Refusal.no_change }
+    if outcome.is_sold() { :made(outcome) } else { :deposit_returned(outcome) }
+  })
 }
 
 // Closes the shutter on an empty slot, unless a payout of the amount has to be refused.
-fn Driver.prepare_payout(edit self, amount: Size) {
-  if @sense().is_box_full { fail Refusal.box_full }
-  if not @can_pay(amount) { fail Refusal.no_change }
+fn prepare_payout(edit state: Mover, amount: Size) {
+  if mover.sense(state.ledger).is_box_full { fail Refusal.box_full }
+  if not payout.is_possible(state, amount) { fail Refusal.no_change }
 
   // The slot is checked with the shutter closed, so that nothing can be added to it afterward.
-  @is_ready = false
   mover.close_shutter()
-  if @sense().has_notes(:slot) {
-    @settle()
+  if mover.sense(state.ledger).has_notes(:slot) {
+    state.settle()
     fail Refusal.slot_occupied
   }
 }
 
-fn Driver.start_on_deposit(edit self) {
-  @check_ready()
-  if @job().phase is not :accepting { fail Refusal.no_deposit }
-  @is_ready = false
-  _ = @sense()  // This fails if someone has been at the drum.
-}
+// Fails unless a deposit is open, and its notes can still be vouched for.
+fn check_deposit(books: Ledger) {
+  if books.job.phase is not :accepting { fail Refusal.no_deposit }
 
-fn Driver.check_ready(self) {
-  if not @is_ready { fail Refusal.needs_recovery }
-}
-
-// Reads the sensors for a call that may yet be refused. If that fails, a recovery is due.
-fn Driver.sense(edit self) -> Senses {
-  was_ready = replace(edit @is_ready, false)
-  senses = mover.sense(@mover.ledger)
-  @is_ready = was_ready
-  senses
-}
-
-fn Driver.settle(edit self) {
-  @mover.settle()
-  @is_ready = true
+  // This is read only for its checks. It fails if the cover has been opened, or the drum reads as
+  // empty, before the call has booked or moved anything.
+  _ = mover.sense(books)
 }

@@ -89,6 +89,7 @@ pub spec fn has_reached_slot() -> Bool {
 // Nothing can take those out while the cover is closed, so it's the reading that's wrong.
 pub fn sense(ledger: Ledger) -> Senses {
   claim if succeeds { has_seen_notes(ledger) }
+  claim if succeeds { ledger.misread_holder(result) is none }
 
   senses = transport.sense()
   if ledger.misread_holder(senses) is some(holder) { fail Fault.reads_empty(holder) }
