@@ -171,7 +171,7 @@ pub fn Driver.accept(edit self) -> Intake fails Refusal | machine.Fault | machin
   claim @total_paid() == (old self).total_paid()
 
   @when_ready((edit state) => {
-    senses = mover.sense(state.ledger)
+    senses = mover.sense_checking_holders(state.ledger)
     if not senses.has_notes(:slot) { return :slot_empty }
     if senses.is_box_full { fail Refusal.box_full }
 
@@ -379,12 +379,12 @@ pub fn Driver.sell(edit self, price: Size) -> Sale fails Refusal | machine.Fault
 
 // Closes the shutter on an empty slot, unless a payout of the amount has to be refused.
 fn prepare_payout(edit state: Mover, amount: Size) {
-  if mover.sense(state.ledger).is_box_full { fail Refusal.box_full }
+  if mover.sense_checking_holders(state.ledger).is_box_full { fail Refusal.box_full }
   if not payout.is_possible(state, amount) { fail Refusal.no_change }
 
   // The slot is checked with the shutter closed, so that nothing can be added to it afterward.
   mover.close_shutter()
-  if mover.sense(state.ledger).has_notes(:slot) {
+  if mover.sense_checking_holders(state.ledger).has_notes(:slot) {
     state.settle()
     fail Refusal.slot_occupied
   }
@@ -396,5 +396,5 @@ fn check_deposit(books: Ledger) {
 
   // This is read only for its checks. It fails if the cover has been opened, or the drum reads as
   // empty, before the call has booked or moved anything.
-  _ = mover.sense(books)
+  _ = mover.sense_checking_holders(books)
 }

@@ -85,13 +85,14 @@ pub spec fn has_reached_slot() -> Bool {
   transport.deliver(destination: :holder(:slot), expected: :one_piece) returned true
 }
 
-// Reads the sensors between moves, and fails if the slot or the drum seems to have lost its notes.
-// Nothing can take those out while the cover is closed, so it's the reading that's wrong.
-pub fn sense(ledger: Ledger) -> Senses {
+// Reads the sensors between moves, and fails if the cover has been opened, or if the slot or the
+// drum seems to have lost its notes. Nothing can take those out while the cover is closed, so it's
+// the reading that's wrong.
+pub fn sense_checking_holders(ledger: Ledger) -> Senses {
   claim if succeeds { has_seen_notes(ledger) }
   claim if succeeds { ledger.misread_holder(result) is none }
 
-  senses = transport.sense()
+  senses = transport.sense_checking_cover()
   if ledger.misread_holder(senses) is some(holder) { fail Fault.reads_empty(holder) }
   senses
 }
@@ -119,7 +120,7 @@ pub fn Mover.move_from(edit self, source: Holder) -> Route? {
   for _ in 0..transport.attempts {
     invariant @ledger.piles == old @ledger.piles
 
-    _ = sense(@ledger)
+    _ = sense_checking_holders(@ledger)
     @ledger.begin_pick(source)
     @save()
     Machine.pick(source)
@@ -236,7 +237,7 @@ fn Mover.divert(edit self, transit: Transit) -> Bool {
 }
 
 fn Mover.reconcile(edit self) {
-  senses = sense(@ledger) catch Fault(:reads_empty(holder)) {
+  senses = sense_checking_holders(@ledger) catch Fault(:reads_empty(holder)) {
     @save()  // The piece has arrived, and a visit mustn't put that in doubt.
     fail Fault.reads_empty(holder)
   }
@@ -247,7 +248,7 @@ fn Mover.reconcile(edit self) {
 
 // Fails unless the reject box has room for the next pick.
 pub fn check_box() {
-  if transport.sense().is_box_full { fail Fault.box_full }
+  if transport.sense_checking_cover().is_box_full { fail Fault.box_full }
 }
 
 // Moves everything out of the holder, except for a customer's notes under a payout. It goes by the
@@ -259,7 +260,7 @@ fn Mover.drain(edit self, source: Holder) {
   claim @ledger.totals.paid == old @ledger.totals.paid
     and @ledger.job.phase == old @ledger.job.phase
 
-  while sense(@ledger).has_notes(source) and not @ledger.is_withdrawn() {
+  while sense_checking_holders(@ledger).has_notes(source) and not @ledger.is_withdrawn() {
     if @ledger.unknown_destination() is :reject_box { check_box() }
     @close_unless_sold()
     _ = @move_from(source) else fail Fault.feeder_stuck(source)
@@ -321,7 +322,7 @@ fn Mover.end_by_draining(edit self, source: Holder) {
   claim if succeeds { not @ledger.job.phase.is_payout() }
 
   @drain(source)
-  @ledger.reconcile(sense(@ledger), false)
+  @ledger.reconcile(sense_checking_holders(@ledger), false)
   @ledger.end_phase()
   @save()
 }
@@ -334,9 +335,9 @@ fn Mover.close_unless_sold(self) {
 pub fn close_shutter() {
   claim before Machine.set_shutter(is_open) { not is_open }
 
-  if not transport.sense().is_shutter_open { return }
+  if not transport.sense_checking_cover().is_shutter_open { return }
   Machine.set_shutter(false)
-  if transport.sense().is_shutter_open { fail Fault.shutter_stuck }
+  if transport.sense_checking_cover().is_shutter_open { fail Fault.shutter_stuck }
 }
 
 // This is the only function that opens the shutter.
@@ -352,7 +353,7 @@ pub fn open_shutter(ledger: Ledger) {
 
   claim before Machine.set_shutter(_) { has_seen_notes(ledger) }
 
-  _ = sense(ledger)
+  _ = sense_checking_holders(ledger)
   Machine.set_shutter(true)
-  if not transport.sense().is_shutter_open { fail Fault.shutter_stuck }
+  if not transport.sense_checking_cover().is_shutter_open { fail Fault.shutter_stuck }
 }

@@ -35,7 +35,7 @@ pub type Reading = measured(Profile) | unreadable
 pub type Expected = one_piece | pieces | anything
 
 // Reads the sensors, and fails if someone may have had their hands in the machine.
-pub fn sense() -> Senses { untouched(Machine.sense()) }
+pub fn sense_checking_cover() -> Senses { untouched(Machine.sense()) }
 
 fn untouched(senses: Senses) -> Senses {
   if senses.cover is not :closed { fail Fault.cover_opened }
@@ -45,7 +45,7 @@ fn untouched(senses: Senses) -> Senses {
 // One run of the belt in one direction.
 type Run { path: u32, steps: Int = 0, changed_at: Int = 0 }
 
-fn Run.start() -> Run { Run { path: sense().path } }
+fn Run.start() -> Run { Run { path: sense_checking_cover().path } }
 
 fn Run.step(edit self, direction: Direction) -> Senses {
   senses = untouched(Machine.step(direction))
@@ -59,7 +59,9 @@ fn Run.is_stalled(self) -> Bool {
   @steps - @changed_at >= stall_steps or @steps >= max_run_steps
 }
 
-fn jam() -> Fault { :jammed(max(0, Int(sense().path.bit_width()) - 1)) }
+fn jam() -> Fault {
+  :jammed(max(0, Int(sense_checking_cover().path.bit_width()) - 1))
+}
 
 // Reversing a little often frees a note that has caught on something. One that hasn't reached the
 // head may go behind the entry sensor.
@@ -210,7 +212,7 @@ pub fn deliver(setup: Setup, destination: Destination, expected: Expected) -> Bo
 // Follows a piece that has run past its gate until it's past them all, and so has to fall into the
 // reject box. Returns false as soon as the sensors show anything else, with the path as it is.
 pub fn follow_overshoot(setup: Setup, destination: Destination) -> Bool {
-  if not has_overshot(sense().path, exit_of(setup, destination)) { return false }
+  if not has_overshot(sense_checking_cover().path, exit_of(setup, destination)) { return false }
 
   box_bit = exit_of(setup, :reject_box)
   for _ in 0..attempts {
@@ -248,7 +250,7 @@ fn has_gap(path: u32) -> Bool { (path & ~(path >> 1)).count_ones() > 1 }
 
 // The gates past the destination are closed too, so a note that overshoots ends in the reject box.
 fn set_gates(setup: Setup, destination: Destination) {
-  senses = sense()
+  senses = sense_checking_cover()
   for holder in holders(setup.stores.size) {
     is_wanted = destination == :holder(holder)
     if senses.is_gate_open(holder) != is_wanted { swing(holder, is_wanted) }
@@ -263,7 +265,7 @@ pub fn swing(holder: Holder, is_open: Bool) {
 
   claim Machine.step never called and Machine.pick never called
 
-  if sense().is_covered(holder.gate_sensor()) { fail jam() }
+  if sense_checking_cover().is_covered(holder.gate_sensor()) { fail jam() }
   Machine.set_gate(holder, is_open)
-  if sense().is_gate_open(holder) != is_open { fail Fault.gate_stuck(holder) }
+  if sense_checking_cover().is_gate_open(holder) != is_open { fail Fault.gate_stuck(holder) }
 }
