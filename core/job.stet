@@ -45,6 +45,10 @@ pub fn Phase.is_idle(self) -> Bool { self is :unused | :ended(_) }
 // During a payout the slot holds the kiosk's notes. At other times, what's there is the customer's.
 pub fn Phase.is_payout(self) -> Bool { self is :gathering | :presenting | :withdrawing }
 
+// Whether the notes that move in this phase are the kiosk's. A deposit's are the customer's until
+// it's confirmed or sold.
+pub fn Phase.moves_kiosk_notes(self) -> Bool { self is not :accepting | :returning }
+
 // An outcome that may have been reported is never changed.
 pub fn Job.lose_track(edit self) {
   if not @phase.is_idle() { @has_lost_track = true }

@@ -96,7 +96,7 @@ test "a payout is complete only when its last verified note has arrived" {
   }
 
   expect ledger.complete_payout()
-  ledger.end_phase()
+  ledger.book_as_paid()
   expect ledger.job == Job { number: 1, phase: :ended(:paid), amount: 15, settled: 15 }
   expect ledger.totals.paid == 15
 }
@@ -138,11 +138,11 @@ test "a sale is credited and its change is paid in one step" {
   var ledger = with_change_gathered()
   expect ledger.complete_payout()
   expect not ledger.job.is_sold() and ledger.job.settled == 0 and ledger.totals.paid == 0
-  ledger.end_phase()
+  ledger.book_as_paid()
   expect ledger.job.is_sold() and ledger.job.settled == 10 and ledger.totals.paid == 10
 
   ledger.move(:drum, twenty, first_store)
-  ledger.end_phase()
+  ledger.end_draining()
   expect ledger.job
     == Job { number: 1, phase: :ended(:sold), amount: 20, settled: 10, price: 10, change: 10 }
   expect ledger.totals.paid == 10
@@ -160,7 +160,7 @@ test "an unmade sale leaves its deposit open, unless the cover was opened before
   ledger.resume(Senses { ..senses_with(0b111), cover })
   ledger.resume(senses_with(0b111))
   ledger.move(:slot, ten, first_store)
-  ledger.end_phase()
+  ledger.end_draining()
   expect ledger.job == Job { number: 1, phase, amount: 20 }
 }
 

@@ -53,8 +53,7 @@ fn Pile.remove_top(edit self, count: Size) -> Tally {
 
 // Whether what's on the path is one verified note of the kiosk's, which the reject box may have.
 pub fn Ledger.can_divert(self) -> Bool {
-  @movement is :carrying(Transit { cargo: :verified(_), .. })
-    and @unknown_destination() is :reject_box
+  @movement is :carrying(Transit { cargo: :verified(_), .. }) and @job.phase.moves_kiosk_notes()
 }
 
 // Records that the note has run past every gate.
@@ -134,9 +133,9 @@ fn Ledger.give_up_on_path(edit self) {
   }
 }
 
-// Where a piece goes if it can't be used. Until a deposit is confirmed, it's the customer's.
+// Where a piece goes if it can't be used.
 pub fn Ledger.unknown_destination(self) -> Destination {
-  if @job.phase is :accepting | :returning { :holder(:slot) } else { :reject_box }
+  if @job.phase.moves_kiosk_notes() { :reject_box } else { :holder(:slot) }
 }
 
 pub fn Ledger.set_halted(edit self, is_halted: Bool) {

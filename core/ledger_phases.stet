@@ -53,8 +53,22 @@ pub fn Ledger.abandon_payout(edit self) {
   @job.phase = :withdrawing
 }
 
-// Ends a phase whose last step is done: the shutter has opened, or the drum or the slot is empty.
-pub fn Ledger.end_phase(edit self) {
+// Books the slot's notes as paid, once the shutter has opened on them. That ends a payout, or makes
+// a sale.
+pub fn Ledger.book_as_paid(edit self) {
+  require @job.phase is :presenting
+
+  shown = replace(edit @piles[Holder.slot.index()], Pile {}).value()
+  @totals.paid += shown
+  @job = if @job.price is some(price) {
+    Job { ..@job, phase: :storing, settled: price, change: shown }
+  } else {
+    Job { ..@job, phase: :ended(:paid), settled: shown }
+  }
+}
+
+// Ends a phase that moves notes out of the drum or the slot, once they're all out.
+pub fn Ledger.end_draining(edit self) {
   require @movement is :still
 
   // An unmade sale's deposit is the customer's again only once the slot has none of its change.
@@ -67,19 +81,11 @@ pub fn Ledger.end_phase(edit self) {
   match @job.phase {
     :storing => @job.phase = :ended(if @job.is_sold() { :sold } else { :credited })
     :returning => @job.phase = :ended(:returned)
-    :presenting => {
-      shown = replace(edit @piles[Holder.slot.index()], Pile {}).value()
-      @totals.paid += shown
-      @job = if @job.price is some(price) {
-        Job { ..@job, phase: :storing, settled: price, change: shown }
-      } else {
-        Job { ..@job, phase: :ended(:paid), settled: shown }
-      }
-    }
     :withdrawing if @holds_exactly(:slot, 0) => {
       @job = Job { ..@job, phase: after_withdrawal(@job), price: none, must_return: false }
     }
-    :withdrawing | :accepting | :gathering | :unused | :ended(_) => panic("it can't end here")
+    :withdrawing | :accepting | :gathering | :presenting | :unused | :ended(_) =>
+      panic("it can't end here")
   }
 }
 

@@ -20,7 +20,7 @@ pub fn Ledger.resume(edit self, senses: Senses) {
 
   // The shutter is closed before a payout starts, and only presenting it opens the shutter again.
   if @job.phase is :presenting and senses.is_shutter_open {
-    @end_phase()
+    @book_as_paid()
   } else if @job.phase is :gathering | :presenting {
     @abandon_payout()
   }

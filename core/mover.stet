@@ -323,7 +323,7 @@ fn Mover.end_by_draining(edit self, source: Holder) {
 
   @drain(source)
   @ledger.reconcile(sense_checking_holders(@ledger), false)
-  @ledger.end_phase()
+  @ledger.end_draining()
   @save()
 }
 

@@ -81,7 +81,7 @@ pub fn run(edit state: Mover) -> Bool {
   // After this save, the shutter's own position says whether the customer was paid.
   state.save()
   mover.open_shutter(state.ledger)
-  state.ledger.end_phase()
+  state.ledger.book_as_paid()
   state.save()
   true
 }

@@ -26,7 +26,7 @@ fn deposit(edit ledger: Ledger, notes: [Denomination]) {
   put_in(edit ledger, notes)
   ledger.confirm_deposit()
   for note in reverse notes { _ = move(edit ledger, :drum, note) }
-  ledger.end_phase()
+  ledger.end_draining()
 }
 
 test "notes fill their own store before a mixed one" {
@@ -58,7 +58,7 @@ test "a doubtful note goes back to the customer, or to the reject box if it's th
     == Route { verdict: :unknown, destination: :holder(:slot) }
 
   _ = move(edit ledger, :drum, ten)
-  ledger.end_phase()
+  ledger.end_draining()
   ledger.begin_payout(5)
   expect route(small_machine(), ledger, :store(0), reading_of(five, 200))
     == Route { verdict: :doubtful(2), destination: :reject_box }
