@@ -61,26 +61,26 @@ test "a note that's gone after a visit may have arrived, unless the belt had hal
   is_halted = each(true, false)
   var ledger = departed(:verified(ten), :holder(:drum))
   ledger.set_halted(is_halted)
-  ledger.disturb(true)
+  ledger.disturb(is_path_clear: true)
   if ledger.movement is :flushing(_) { ledger.arrive() }
   expect ledger.pile(:drum) == Pile { is_counted: is_halted }
   expect ledger.pile(first_store).notes == [five, five] and ledger.totals.uncertain == 10
 }
 
 test "an empty store has been collected only if an attendant has been" {
-  after_visit = each(true, false)
+  occasion = each(Occasion.all)
   var ledger = stocked()
-  ledger.reconcile(senses_with(0), after_visit)
+  ledger.reconcile(senses_with(0), occasion)
   expect ledger.pile(first_store) == Pile {}
   expect (ledger.totals.collected, ledger.totals.uncertain)
-    == if after_visit { (20, 0) } else { (0, 20) }
+    == if occasion is :after_visit { (20, 0) } else { (0, 20) }
 }
 
 test "a holder that should be empty and isn't loses its count, until it is" {
   var ledger = stocked()
-  ledger.reconcile(senses_with(0b110), false)
+  ledger.reconcile(senses_with(0b110), :between_moves)
   expect not ledger.pile(:drum).is_counted
-  ledger.reconcile(senses_with(0b100), false)
+  ledger.reconcile(senses_with(0b100), :between_moves)
   expect ledger == stocked()
 }
 
@@ -150,7 +150,7 @@ test "a sale is credited and its change is paid in one step" {
 
 test "a sale isn't made if the deposit has gone from the drum" {
   var ledger = with_change_gathered()
-  ledger.reconcile(senses_with(0b101), false)
+  ledger.reconcile(senses_with(0b101), :between_moves)
   expect not ledger.complete_payout()
 }
 

@@ -1,6 +1,9 @@
 // Compares the books with what the sensors show, after a move or an interruption.
 part of ledger
 
+// When the books are compared with the sensors. Only a visit can explain notes that have gone.
+pub type Occasion = between_moves | after_visit
+
 // Brings saved books up to date with what the sensors show after an interruption.
 pub fn Ledger.resume(edit self, senses: Senses) {
   // An interrupted payout counts as paid, and a sale as made, exactly when its shutter had opened.
@@ -29,10 +32,10 @@ pub fn Ledger.resume(edit self, senses: Senses) {
     // Nobody can vouch for a drum that has been open to a hand.
     if @job.phase is :accepting { @cancel_deposit() }
     if @job.phase is :withdrawing and @job.price is not none { @job.must_return = true }
-    @disturb(senses.path == 0)
-    @reconcile(senses, true)
+    @disturb(is_path_clear: senses.path == 0)
+    @reconcile(senses, :after_visit)
   } else if @movement is :still {
-    @disturb(senses.path == 0)
+    @disturb(is_path_clear: senses.path == 0)
   }
 
   @set_halted(false)
@@ -75,13 +78,13 @@ fn Ledger.reads_empty(self, holder: Holder, senses: Senses) -> Bool {
 
 // Compares the books with the sensors that say which holders are empty. A store or the reject box
 // that's empty after an attendant's visit has been collected.
-pub fn Ledger.reconcile(edit self, senses: Senses, after_visit: Bool) {
+pub fn Ledger.reconcile(edit self, senses: Senses, occasion: Occasion) {
   require @movement is :still | :flushing(_)
-  proved require after_visit or @misread_holder(senses) is none
+  proved require occasion is :after_visit or @misread_holder(senses) is none
   claim @job == Job { ..old @job, has_lost_track: @job.has_lost_track }
 
   // Only a visit writes off notes that were on the drum or behind the closed shutter.
-  claim if not after_visit {
+  claim if occasion is not :after_visit {
     @piles[1].notes == old @piles[1].notes
       and (senses.is_shutter_open or @piles[0].notes == old @piles[0].notes)
   }
@@ -91,26 +94,32 @@ pub fn Ledger.reconcile(edit self, senses: Senses, after_visit: Bool) {
   }
 
   for holder in holders(@piles.size - 2) {
-    if holder is :slot and @is_withdrawn() and not after_visit { continue }
-    if @is_booked(holder) {
-      @reconcile_pile(holder, senses.has_notes(holder), after_visit)
-    }
+    if @is_compared(holder, occasion) { @reconcile_pile(holder, senses, occasion) }
   }
 
   if senses.is_box_empty {
     value = replace(edit @rejects, Rejects {}).tally.value
-    book_removal(edit @totals, edit @job, value, after_visit)
+    book_removal(edit @totals, edit @job, value, is_collected: occasion is :after_visit)
   } else if @rejects.tally.notes == 0 {
     @rejects.is_exact = false
   }
 }
 
-fn Ledger.reconcile_pile(edit self, holder: Holder, has_notes: Bool, after_visit: Bool) {
+fn Ledger.is_compared(self, holder: Holder, occasion: Occasion) -> Bool {
+  // Notes that are still in the slot once a payout is out of it are a customer's. Comparing would
+  // take them for the kiosk's, uncounted, and they'd go to the reject box. After a visit, though,
+  // nobody can say whose they are.
+  if holder is :slot and @is_withdrawn() { return occasion is :after_visit }
+  @is_booked(holder)
+}
+
+fn Ledger.reconcile_pile(edit self, holder: Holder, senses: Senses, occasion: Occasion) {
   require @job.phase is not :presenting
 
-  if not has_notes {
+  if not senses.has_notes(holder) {
     value = replace(edit @piles[holder.index()], Pile {}).value()
-    book_removal(edit @totals, edit @job, value, after_visit and holder is :store(_))
+    is_collected = occasion is :after_visit and holder is :store(_)
+    book_removal(edit @totals, edit @job, value, is_collected)
   } else if @pile(holder).is_counted and @pile(holder).notes.is_empty() {
     @lose_count(holder)
   }

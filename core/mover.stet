@@ -242,7 +242,7 @@ fn Mover.reconcile(edit self) {
     fail Fault.reads_empty(holder)
   }
 
-  @ledger.reconcile(senses, false)
+  @ledger.reconcile(senses, :between_moves)
   @save()
 }
 
@@ -322,7 +322,7 @@ fn Mover.end_by_draining(edit self, source: Holder) {
   claim if succeeds { not @ledger.job.phase.is_payout() }
 
   @drain(source)
-  @ledger.reconcile(sense_checking_holders(@ledger), false)
+  @ledger.reconcile(sense_checking_holders(@ledger), :between_moves)
   @ledger.end_draining()
   @save()
 }

@@ -90,7 +90,7 @@ test "a jam is reported with its place" {
 test "a follower or an overshoot is noticed, and can then be run out" {
   var machine = picked(each(Mishap.extra(1, 221), :extra(1, 520), :extra(1, 600), :overshoot))
   with Machine = edit machine {
-    _ = scan(small_machine(), true)
+    _ = scan(small_machine(), is_last_attempt: true)
     expect not deliver(small_machine(), :holder(:slot), :one_piece)
     expect deliver(small_machine(), :holder(:slot), :anything)
   }
