@@ -152,7 +152,7 @@ pub fn Driver.counts(self) -> Counts {
   books = @mover.ledger
   Counts {
     drum: books.pile(:drum),
-    stores: copy books.piles[2..],
+    stores: copy books.store_piles(),
     rejects: books.rejects,
     totals: books.totals,
   }
@@ -193,11 +193,11 @@ pub fn Driver.accept(edit self) -> Intake fails Refusal | machine.Fault | machin
 pub fn Driver.give_back(edit self) -> GiveBack fails Refusal | machine.Fault | machine.Offline
     uses machine.Machine, machine.Memory {
   spec before = old @mover.ledger
-  spec drum = before.piles[1].notes
+  spec drum = before.pile(:drum).notes
 
   // The kiosk is told what has left the top of the drum, and only once that has reached the slot.
   claim if succeeds {
-    gone = drum[min(@mover.ledger.piles[1].notes.size, drum.size)..]
+    gone = drum[min(@mover.ledger.pile(:drum).notes.size, drum.size)..]
     match result {
       :last_note(value) => gone.size == 1 and value == gone[0].value
       :several(tally) => gone.size > 1 and tally.notes == gone.size and tally.value == worth(gone)

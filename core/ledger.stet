@@ -68,13 +68,13 @@ pub type Ledger {
   // So is a sale's change, and the whole deposit is then on the drum.
   claim if @job.phase is :presenting {
     @movement is :still
-      and @piles[0].is_counted
+      and @pile(:slot).is_counted
       and if @job.price is some(price) {
-        worth(@piles[0].notes) == @job.amount - price
-          and @piles[1].is_counted
-          and worth(@piles[1].notes) == @job.amount
+        worth(@pile(:slot).notes) == @job.amount - price
+          and @pile(:drum).is_counted
+          and worth(@pile(:drum).notes) == @job.amount
       } else {
-        worth(@piles[0].notes) == @job.amount
+        worth(@pile(:slot).notes) == @job.amount
       }
   }
   // A job shows no change until its sale is made.
@@ -111,9 +111,11 @@ pub fn Ledger.restore(
   if inside + gone != totals.accepted { return none }
   if job.change > 0 and not job.is_sold() { return none }
   if job.phase is :presenting {
-    if movement is not :still or not piles[0].is_counted { return none }
-    if piles[0].value() != job.amount_due() { return none }
-    if job.price is not none and not (piles[1].is_counted and piles[1].value() == job.amount) {
+    slot = piles[Holder.slot.index()]
+    drum = piles[Holder.drum.index()]
+    if movement is not :still or not slot.is_counted { return none }
+    if slot.value() != job.amount_due() { return none }
+    if job.price is not none and not (drum.is_counted and drum.value() == job.amount) {
       return none
     }
   }
@@ -146,7 +148,18 @@ fn Cargo.tally(self) -> Tally {
   }
 }
 
-pub fn Ledger.pile(self, holder: Holder) -> read Pile { @piles[holder.index()] }
+pub fn Ledger.pile(self, holder: Holder) -> read Pile {
+  // The other claims name their piles through this, so here alone are the positions spelled out.
+  claim result == match holder {
+    :slot => @piles[0]
+    :drum => @piles[1]
+    :store(store) => @piles[store + 2]
+  }
+
+  @piles[holder.index()]
+}
+
+pub fn Ledger.store_piles(self) -> [Pile] { @piles[Holder.store(0).index()..] }
 
 // Whether the holder's notes belong in the books.
 pub fn Ledger.is_booked(self, holder: Holder) -> Bool {

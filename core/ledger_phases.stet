@@ -73,7 +73,7 @@ pub fn Ledger.end_draining(edit self) {
 
   // An unmade sale's deposit is the customer's again only once the slot has none of its change.
   claim if @job.phase is :accepting | :returning {
-    @piles[0].is_counted and worth(@piles[0].notes) == 0
+    @pile(:slot).is_counted and worth(@pile(:slot).notes) == 0
   }
 
   claim if @job.phase is :accepting { not (old @job.must_return) and not @job.has_lost_track }

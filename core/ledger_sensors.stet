@@ -54,7 +54,7 @@ spec fn unchecked_source(movement: Movement) -> Holder? {
 fn Ledger.disturb(edit self, is_path_clear: Bool) {
   // A store that may have given up notes that nobody saw doesn't keep its count.
   claim if unchecked_source(old @movement) is some(:store(store)) {
-    not @piles[store + 2].is_counted
+    not @pile(:store(store)).is_counted
   }
 
   if is_path_clear and @movement is :still { return }
@@ -85,15 +85,15 @@ pub fn Ledger.reconcile(edit self, senses: Senses, occasion: Occasion) {
 
   // Only a visit writes off notes that were on the drum or behind the closed shutter.
   claim if occasion is not :after_visit {
-    @piles[1].notes == old @piles[1].notes
-      and (senses.is_shutter_open or @piles[0].notes == old @piles[0].notes)
+    @pile(:drum).notes == (old self).pile(:drum).notes
+      and (senses.is_shutter_open or @pile(:slot).notes == (old self).pile(:slot).notes)
   }
 
   claim if @job.phase is :accepting and not @job.has_lost_track {
-    not (old @job.has_lost_track) and @piles[1].notes == old @piles[1].notes
+    not (old @job.has_lost_track) and @pile(:drum).notes == (old self).pile(:drum).notes
   }
 
-  for holder in holders(@piles.size - 2) {
+  for holder in holders(@store_piles().size) {
     if @is_compared(holder, occasion) { @reconcile_pile(holder, senses, occasion) }
   }
 

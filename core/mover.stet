@@ -66,10 +66,10 @@ spec fn is_intact(job: Job) -> Bool { job.phase is :accepting and not job.has_lo
 // Whether notes have gone from the top of the drum to the total returned, and the job is the same
 // without them.
 pub spec fn has_given_back(before: Ledger, after: Ledger) -> Bool {
-  drum = before.piles[1].notes
-  kept = after.piles[1].notes.size
+  drum = before.pile(:drum).notes
+  kept = after.pile(:drum).notes.size
   kept < drum.size
-    and after.piles[1].notes == drum[..kept]
+    and after.pile(:drum).notes == drum[..kept]
     and has_returned(before, after, worth(drum[kept..]))
 }
 
@@ -101,8 +101,8 @@ pub fn sense_checking_holders(ledger: Ledger) -> Senses {
 // slot.
 spec fn has_seen_notes(ledger: Ledger) -> Bool {
   last Machine.sense returned senses
-    and (ledger.piles[1].notes.is_empty() or senses.has_notes(:drum))
-    and (ledger.piles[0].notes.is_empty() or senses.has_notes(:slot) or senses.is_shutter_open)
+    and (ledger.pile(:drum).notes.is_empty() or senses.has_notes(:drum))
+    and (ledger.pile(:slot).notes.is_empty() or senses.has_notes(:slot) or senses.is_shutter_open)
 }
 
 // Takes the holder's top piece to wherever it belongs. Returns none if the holder won't feed.
@@ -192,7 +192,7 @@ fn Mover.finish_delivery(edit self) {
       and is_intact(@ledger.job)
       and old @ledger.movement is :carrying(transit)
       and transit is Transit { source: :drum, destination: :holder(:slot), .. } {
-    @ledger.piles[1].notes == old @ledger.piles[1].notes
+    @ledger.pile(:drum).notes == (old @ledger).pile(:drum).notes
       and has_returned(old @ledger, @ledger, worth_on_path(old @ledger.movement))
       and (transit.cargo is :unknown or has_reached_slot())
   }
@@ -347,8 +347,8 @@ pub fn open_shutter(ledger: Ledger) {
   proved require if ledger.job.phase is :gathering | :presenting | :withdrawing {
     ledger.job.phase is :presenting
       and ledger.movement is :still
-      and ledger.piles[0].is_counted
-      and worth(ledger.piles[0].notes) == ledger.job.amount - (ledger.job.price else 0)
+      and ledger.pile(:slot).is_counted
+      and worth(ledger.pile(:slot).notes) == ledger.job.amount - (ledger.job.price else 0)
   }
 
   claim before Machine.set_shutter(_) { has_seen_notes(ledger) }

@@ -8,7 +8,8 @@ import ./mover { Mover }
 // The notes that the books have in each store, with none for those that are left out.
 spec fn offered(state: Mover, stuck: [StoreIndex]) -> [[Denomination]] {
   range_list(0, state.setup.stores.size).map(store => {
-    if state.ledger.piles.get(store + 2) is some(pile) and not stuck.any(other => other == store) {
+    if state.ledger.store_piles().get(store) is some(pile)
+        and not stuck.any(other => other == store) {
       pile.notes[..]
     } else {
       []
@@ -88,7 +89,7 @@ pub fn run(edit state: Mover) -> Bool {
 
 // The rest is planned afresh for each note, since a doubtful one changes what the stores can reach.
 fn next_store(state: Mover, stuck: [StoreIndex]) -> StoreIndex? {
-  spec slot = state.ledger.piles[0]
+  spec slot = state.ledger.pile(:slot)
   spec owed = state.ledger.job.amount - (state.ledger.job.price else 0) - worth(slot.notes)
 
   // A payout is given up only if the slot is in doubt, or the rest can't be made.

@@ -18,8 +18,8 @@ spec fn can_take(
   store: Int,
   note: Denomination,
 ) -> Bool {
-  pile = ledger.piles[store + 2]
-  staying = pile.notes.size - if source.index() == store + 2 { 1 } else { 0 }
+  pile = ledger.pile(:store(store))
+  staying = pile.notes.size - if source == :store(store) { 1 } else { 0 }
   pile.is_counted
     and staying < setup.stores[store].capacity
     and setup.stores[store].values.has(note.value)
@@ -59,7 +59,7 @@ pub fn route(setup: Setup, ledger: Ledger, source: Holder, reading: Reading) -> 
   claim if result.destination is :holder(:drum | :store(_)) { result.verdict is :verified(_) }
 
   // No holder is sent more than the books say it has room for, or a value that it doesn't take.
-  claim if result.destination is :holder(:drum) { ledger.piles[1].notes.size < setup.bundle }
+  claim if result.destination is :holder(:drum) { ledger.pile(:drum).notes.size < setup.bundle }
   claim if result.destination is :holder(:store(store)) and result.verdict is :verified(note) {
     can_take(setup, ledger, source, store, note)
   }

@@ -33,7 +33,8 @@ test "notes fill their own store before a mixed one" {
   var ledger = Ledger(3)
   deposit(edit ledger, [ten; 5])
   deposit(edit ledger, [twenty, five])
-  expect ledger.piles[2..].map(pile => pile.notes) == [[five], [ten, ten, ten, ten], [ten, twenty]]
+  expect ledger.store_piles().map(pile => pile.notes)
+    == [[five], [ten, ten, ten, ten], [ten, twenty]]
 }
 
 test "a note is handed back if the drum or the stores would have no room for it" {
