@@ -1,8 +1,9 @@
 // Moves one piece at a time, and saves each stage before the machine acts on it.
 //
-// A move has four saves: before the pick, once a piece is seen, after the measurement, and after
-// the arrival. A piece can't leave the path before the third, so a restart can always measure it
-// again or carry it on.
+// A smooth move has four saves: before the pick, once a piece is seen, after the measurement, and
+// after the arrival. A piece can't leave the path before the third, so a restart can always measure
+// it again or carry it on. If the piece overshoots, stops on the way or is lost track of, that's
+// saved too, between the third and the last.
 import ../machine { Fault, Holder, Machine, Senses }
 import ../setup { Setup }
 import ./job { Job }

@@ -42,8 +42,8 @@ fn untouched(senses: Senses) -> Senses {
   senses
 }
 
-// One run of the belt in one direction.
-type Run { path: u32, steps: Int = 0, changed_at: Int = 0 }
+// One run of the belt in one direction. `previous_path` is what was covered before its last step.
+type Run { path: u32, previous_path: u32 = 0, steps: Int = 0, changed_at: Int = 0 }
 
 fn Run.start() -> Run { Run { path: sense_checking_cover().path } }
 
@@ -51,7 +51,7 @@ fn Run.step(edit self, direction: Direction) -> Senses {
   senses = untouched(Machine.step(direction))
   @steps += 1
   if senses.path != @path { @changed_at = @steps }
-  @path = senses.path
+  @previous_path = replace(edit @path, senses.path)
   senses
 }
 
@@ -68,6 +68,34 @@ fn jam() -> Fault {
 fn back_off() {
   var run = Run.start()
   for _ in 0..back_off_steps { _ = run.step(:back) }
+}
+
+// Runs the belt forward until `watch` has an answer. Each time that the run stalls, `at_stall` may
+// answer or try to free the piece. After the last attempt, it's a jam.
+fn run_until(
+  watch: fn(Run) -> Bool?,
+  at_stall: fn(Run) -> Bool? fails Fault | machine.Offline,
+) -> Bool {
+  for _ in 0..attempts {
+    var run = Run.start()
+    while not run.is_stalled() {
+      if watch(run) is some(answer) { return answer }
+      _ = run.step(:forward)
+    }
+
+    if at_stall(run) is some(answer) { return answer }
+  }
+
+  fail jam()
+}
+
+// Does that for a piece that's past the head. Backing off can't take such a piece out of sight, so
+// it needs none of the care that `deliver` takes.
+fn follow_until(watch: fn(Run) -> Bool?) -> Bool {
+  run_until(watch, at_stall: _ => {
+    back_off()
+    none
+  })
 }
 
 // Runs the belt until a sensor is covered, for at most that many steps, and says whether one is.
@@ -135,8 +163,8 @@ fn scan(setup: Setup, is_last_attempt: Bool) -> Scan {
   var front = Edge { next: if run.path == 0 { entry_bit } else { head_bit } }
   var back = Edge { next: entry_bit }
   while not run.is_stalled() {
-    previous = run.path
     senses = run.step(:forward)
+    previous = run.previous_path
     if (senses.path & head_bit) != 0 { profile.add(senses.thickness, setup.thickness) }
     if senses.path == previous { continue }
 
@@ -165,18 +193,10 @@ fn scan(setup: Setup, is_last_attempt: Bool) -> Scan {
 
 // Runs a measured note on past the lookout sensor, and says whether nothing came after it.
 fn is_alone() -> Bool {
-  for _ in 0..attempts {
-    var run = Run.start()
-    while not run.is_stalled() {
-      if run.path == 0 or (run.path & entry_bit) != 0 { return false }
-      if run.path.trailing_zeros() > lookout_sensor { return true }
-      _ = run.step(:forward)
-    }
-
-    back_off()
-  }
-
-  fail jam()
+  follow_until(run => {
+    if run.path == 0 or (run.path & entry_bit) != 0 { return false }
+    if run.path.trailing_zeros() > lookout_sensor { true } else { none }
+  })
 }
 
 // Sets the gates, and runs the belt until the path is clear. Returns false as soon as the sensors
@@ -190,23 +210,29 @@ pub fn deliver(setup: Setup, destination: Destination, expected: Expected) -> Bo
   }
 
   exit_bit = exit_of(setup, destination)
-  for _ in 0..attempts {
-    var run = Run.start()
-    while not run.is_stalled() {
+  run_until(
+    watch: run => {
       if not is_plausible(run.path, exit_bit, expected) { return false }
-      if run.path == 0 and expected is :one_piece { return true }
-      previous = run.path
-      _ = run.step(:forward)
-      if run.path == 0 and previous != exit_bit and expected is :one_piece { return false }
-    }
 
-    if run.path == 0 { return true }
+      // Of several pieces, more may be coming, so a clear path has to stay clear until a stall.
+      if run.path == 0 and expected is :one_piece { not run.has_vanished(exit_bit) } else { none }
+    },
+    at_stall: run => {
+      if run.path == 0 {
+        return expected is not :one_piece or not run.has_vanished(exit_bit)
+      }
 
-    // A clear path is taken for an arrival, so the piece mustn't be backed out of sight.
-    if run.path >= head_bit { back_off() }
-  }
+      // After a recovery the piece may be anywhere, even short of the head. A clear path is taken
+      // for an arrival, so it mustn't be backed out of sight.
+      if run.path >= head_bit { back_off() }
+      none
+    },
+  )
+}
 
-  fail jam()
+// Whether the last step cleared the path from anywhere but the exit.
+fn Run.has_vanished(self, exit_bit: u32) -> Bool {
+  @path == 0 and @previous_path != 0 and @previous_path != exit_bit
 }
 
 // Follows a piece that has run past its gate until it's past them all, and so has to fall into the
@@ -215,18 +241,10 @@ pub fn follow_overshoot(setup: Setup, destination: Destination) -> Bool {
   if not has_overshot(sense_checking_cover().path, exit_of(setup, destination)) { return false }
 
   box_bit = exit_of(setup, :reject_box)
-  for _ in 0..attempts {
-    var run = Run.start()
-    while not run.is_stalled() {
-      if run.path == box_bit { return true }
-      if run.path == 0 or has_gap(run.path) { return false }
-      _ = run.step(:forward)
-    }
-
-    back_off()
-  }
-
-  fail jam()
+  follow_until(run => {
+    if run.path == box_bit { return true }
+    if run.path == 0 or has_gap(run.path) { false } else { none }
+  })
 }
 
 // The bit of the last sensor that a piece covers on its way to the destination.
