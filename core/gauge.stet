@@ -1,9 +1,21 @@
 // Works out what passed the measuring head, from its thickness at each millimeter.
 import ../setup { Denomination, Setup, Thickness, length_tolerance, max_length, slip_tolerance }
 
-// A sheet may be a tenth thicker or thinner than the currency's paper. Five thin sheets are then as
-// thick as 4.5 usual ones, and no count above four can be told from its neighbors.
+// How much thicker or thinner than the currency's paper a sheet may be, in tenths.
+const tolerance_tenths = 1
+
+// Five thin sheets are as thick as 4.5 usual ones, so no count above four can be told from its
+// neighbors.
 const max_sheets = 4
+
+// Whether the reading is too thin, or too thick, for that many sheets of the paper.
+fn is_too_thin(reading: Int, sheets: Int, sheet: Thickness) -> Bool {
+  10 * reading < (10 - tolerance_tenths) * sheets * sheet
+}
+
+fn is_too_thick(reading: Int, sheets: Int, sheet: Thickness) -> Bool {
+  10 * reading > (10 + tolerance_tenths) * sheets * sheet
+}
 
 // What's known about one piece, which may be a note, several that overlap, or anything else.
 pub data Profile {
@@ -21,7 +33,7 @@ pub fn Profile.add(edit self, reading: u16, sheet: Thickness) {
   @length += 1
   @thinnest = min(@thinnest, reading)
   @thickest = max(@thickest, reading)
-  if 10 * Int(reading) < 9 * sheet { @thin_length += 1 }
+  if is_too_thin(reading, 1, sheet) { @thin_length += 1 }
   @paper = if @paper is some(paper) and sheets_in(reading, sheet) is some(sheets) {
     paper + sheets
   } else {
@@ -31,7 +43,9 @@ pub fn Profile.add(edit self, reading: u16, sheet: Thickness) {
 
 fn sheets_in(reading: Int, sheet: Thickness) -> Size? {
   for sheets in 1..=max_sheets {
-    if 9 * sheets * sheet <= 10 * reading <= 11 * sheets * sheet { return sheets }
+    if not is_too_thin(reading, sheets, sheet) and not is_too_thick(reading, sheets, sheet) {
+      return sheets
+    }
   }
 
   none
@@ -43,13 +57,11 @@ pub fn Profile.identify(self, setup: Setup) -> Denomination? {
     setup.denominations.has(note) and (note.length - @length).abs() <= 2
   }
 
-  // A piece isn't taken for a note if any part of it is too thin or too thick.
+  // A piece isn't taken for a note if any part of it is too thin or too thick. So two notes
+  // together never are, even if both are thin.
   claim if result is not none {
     9 * setup.thickness <= 10 * Int(@thinnest) and 10 * Int(@thickest) <= 11 * setup.thickness
   }
-
-  // Two notes together are never taken for one, even if both are thin.
-  claim if 10 * Int(@thickest) >= 18 * setup.thickness { result is none }
 
   // A good note is never turned away.
   claim if 9 * setup.thickness <= 10 * Int(@thinnest) <= 10 * Int(@thickest) <= 11 * setup.thickness
@@ -64,7 +76,17 @@ pub fn Profile.identify(self, setup: Setup) -> Denomination? {
 
 // Whether some part of the piece is as thick as two thin notes.
 pub fn Profile.is_layered(self, setup: Setup) -> Bool {
-  10 * Int(@thickest) >= 18 * setup.thickness
+  not is_too_thin(@thickest, 2, setup.thickness)
+}
+
+// Whether the piece is too thin to be counted as a note.
+fn Profile.is_film(self, setup: Setup) -> Bool {
+  // The test below covers this one for any piece that has a length. This also rules out one that
+  // has none, and it's what proves that whatever is counted is as thick as a note somewhere.
+  if is_too_thin(@thickest, 1, setup.thickness) { return true }
+
+  // Tape can make a film as thick as a note in places, but not for most of its length.
+  2 * @thin_length > @length
 }
 
 // Works out how many notes the piece took from the top of a stack, which is its last item. Returns
@@ -79,8 +101,7 @@ pub fn Profile.count_taken(self, setup: Setup, stack: [Denomination]) -> Size? {
   }
 
   // A film that came in with a note has parted from it, and the note may still be in the stack.
-  // Tape can make it as thick as a note in places, but not for most of its length.
-  if 10 * Int(@thickest) < 9 * setup.thickness or 2 * @thin_length > @length { return none }
+  if @is_film(setup) { return none }
 
   // A note that's torn or dirty is still just one note.
   error_per_note = length_tolerance + slip_tolerance

@@ -39,6 +39,10 @@ test "a piece that nowhere reaches nine tenths of the paper's thickness isn't co
   expect profile_of([(110, 90)]).count_taken(small_machine(), [five]) == 1
 }
 
+test "a piece that has no length isn't counted" {
+  expect profile_of([]).count_taken(small_machine(), [five]) is none
+}
+
 test "a piece that's too thin for over half of its length isn't counted" {
   expect profile_of([(61, 89), (59, 120)]).count_taken(small_machine(), [five]) is none
   expect profile_of([(60, 89), (60, 120)]).count_taken(small_machine(), [five]) == 1
