@@ -23,7 +23,7 @@
 - The slot has to hold a whole bundle on top of what a customer can lay in it, since no sensor counts its notes and a cancel has to work.
 
 ### Measuring and moving
-- A note may be 2 mm off in length, and a tenth off in thickness. One that slips under the head is measured again, but a slip of a millimeter is tolerated. So a piece that's just too short can pass if it slips a millimeter.
+- A note that slips under the head is measured again, but a slip of a millimeter is tolerated. So a piece that's just too short can pass if it slips a millimeter.
 - Measuring a note includes running it 400 mm on, to see that no other follows it. If one does, both are handed back, or go to the reject box. A customer's note that jams before then isn't in the job's amount, and the job says that it has lost track.
 - Up to four notes that stick together are counted exactly, if the piece is under 400 mm long. A piece can't be counted if it's under nine tenths of the paper's thickness for over half of its length, even if it's a real note that has worn thin.
 - A piece that can't be counted, or that a jam keeps from being measured, puts its whole holder in doubt. So does a doubtful one that's on the path when the cover is opened.
@@ -39,7 +39,7 @@
 
 ### Deposits and give-backs
 - A deposit stays open over a restart. Opening the cover, or losing track of a note, cancels it.
-- A deposit that's confirmed or sold stays credited, even if some of its notes then end in the reject box or a jam.
+- A deposit that's confirmed or sold keeps its full credit, even if some of its notes then end in the reject box or a jam.
 - A give-back is refused, with no note moved, for the first of these that applies: a recovery is due, no deposit is open, or the deposit has no notes.
 - A note that's given back lands on whatever is in the slot, even if it's scuffed on the way. Notes that stick to it go with it, and if they can be counted, the kiosk is told how many came and what they're worth.
 - Those notes leave the deposit's total, and join the total returned, only once they have reached the slot. If they can't be counted, or the driver loses track or the cover is opened before then, the whole deposit is returned, and they're part of the job's amount.
